@@ -52,6 +52,14 @@ pub fn League.opponent(self, team: Team, round: Round) -> Team {
   }
 }
 
+// A member has a block in every round but the one where it meets the second guest. That's its
+// parity where it meets the first guest, and otherwise data that it shares with its opponent.
+pub fn League.has_block(self, team: Team, round: Round) -> Bool {
+  require round < @prime
+
+  @is_member(team) and @opponent(team, round) != @second_guest()
+}
+
 // In each round, the teams pair off.
 pub proof fn opponents_agree(league: League, team: Team, round: Round) {
   require team <= league.prime, round < league.prime
