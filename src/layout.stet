@@ -1,0 +1,50 @@
+// Where each block lies on its disk.
+//
+// A disk has a slot for each match of its round, in order of distance from the team that meets the
+// first guest. So parity comes first. The second guest's match takes no room.
+import ./league { League, Round, Team }
+
+pub fn slots_per_disk(league: League) -> Int { league.member_count() / 2 }
+
+// There's one for each pair of members.
+pub fn data_block_count(league: League) -> Int { slots_per_disk(league) * (league.prime - 2) }
+
+// The disk where the guests meet each other has no parity.
+pub fn first_data_slot(league: League, round: Round) -> Int {
+  if round == league.second_guest() { 0 } else { 1 }
+}
+
+pub fn slot_of(league: League, team: Team, round: Round) -> Int {
+  require round < league.round_count(), league.has_block(team, round)
+  claim 0 <= result < slots_per_disk(league)
+  claim (result < first_data_slot(league, round))
+    == (league.opponent(team, round) == league.first_guest())
+
+  place = distance(league, team, round)
+  if place > distance(league, league.second_guest(), round) { place - 1 } else { place }
+}
+
+// Returns the lower of the two teams whose match is in this slot.
+pub fn team_in(league: League, round: Round, slot: Int) -> Team {
+  require round < league.round_count(), 0 <= slot < slots_per_disk(league)
+  claim league.has_block(result, round) and slot_of(league, result, round) == slot
+
+  place = if slot >= distance(league, league.second_guest(), round) { slot + 1 } else { slot }
+  team = if round >= place { round - place } else { round - place + league.prime }
+  min(team, league.opponent(team, round))
+}
+
+// The shorter way around the circle.
+fn distance(league: League, team: Team, round: Round) -> Int {
+  gap = (team - round).abs()
+  min(gap, league.prime - gap)
+}
+
+// A match's two teams look for it in the same slot, and no other block overlaps it.
+pub proof fn only_opponents_share_a_slot(league: League, a: Team, b: Team, round: Round) {
+  require round < league.round_count(),
+    league.has_block(a, round),
+    league.has_block(b, round),
+    a != b
+  claim (slot_of(league, a, round) == slot_of(league, b, round)) == (league.opponent(a, round) == b)
+}
