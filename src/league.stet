@@ -60,6 +60,13 @@ pub fn League.has_block(self, team: Team, round: Round) -> Bool {
   @is_member(team) and @opponent(team, round) != @second_guest()
 }
 
+pub fn League.parity_round(self, team: Team) -> Round {
+  require @is_member(team)
+  claim result < @prime and @opponent(team, result) == @first_guest()
+
+  team
+}
+
 // In each round, the teams pair off.
 pub proof fn opponents_agree(league: League, team: Team, round: Round) {
   require team <= league.prime, round < league.prime

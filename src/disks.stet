@@ -1,0 +1,106 @@
+// The simulated disks, and the XOR code that's stored on them.
+import ./layout
+import ./league { League, Round, Team }
+import ./zigzag { Step }
+
+// Every step is run on this much of its blocks before any moves on. Each data block is read by both
+// of its teams, and this way the second finds it in the cache.
+const window_size = 8192
+
+type Disk { bytes: List<u8> }
+
+pub type DiskArray {
+  pub readonly league: League,
+  pub readonly block_size: Size,
+  pub readonly stored_size: Size,
+  disks: List<Disk>,
+}
+
+// Cuts the contents into equal blocks, which fill the disks in order. Zeros pad the end.
+pub fn DiskArray.new(league: League, contents: [u8]) -> DiskArray {
+  block_size = max(contents.size.ceil_div(layout.data_block_count(league)), 1)
+  disk_size = layout.slots_per_disk(league) * block_size
+  var disks = List<Disk>(), rest = contents
+  for round in 0..league.round_count() {
+    var bytes = List.filled(disk_size, u8(0))
+    start = layout.first_data_slot(league, round) * block_size
+    share = rest.first_items(disk_size - start)
+    bytes[start..start + share.size].copy_from(share)
+    rest = rest[share.size..]
+    disks.push(Disk { bytes })
+  }
+
+  var array = DiskArray { league, block_size, stored_size: contents.size, disks }
+  array.run(List.filled_by(league.member_count(), team => {
+    Step { team, round: league.parity_round(team) }
+  }))
+
+  array
+}
+
+pub fn DiskArray.read(self) -> List<u8> {
+  var contents = List<u8>()
+  contents.reserve(@stored_size)
+  for round, disk in @disks {
+    start = layout.first_data_slot(@league, round) * @block_size
+    contents.extend(disk.bytes[start..].first_items(@stored_size - contents.size))
+  }
+
+  contents
+}
+
+pub fn DiskArray.block(self, team: Team, round: Round) -> [u8] {
+  @slot_bytes(round, layout.slot_of(@league, team, round))
+}
+
+// Works out all of the parity afresh. It goes disk by disk, where `run` goes team by team, so that
+// one mistake is unlikely to fool both.
+pub fn DiskArray.parity_agrees(self) -> Bool {
+  var fresh = List.filled(@league.member_count(), List.filled(@block_size, u8(0)))
+  for round in 0..@league.round_count() {
+    for slot in layout.first_data_slot(@league, round)..layout.slots_per_disk(@league) {
+      team = layout.team_in(@league, round, slot)
+      xor_into(edit fresh[team], @slot_bytes(round, slot))
+      xor_into(edit fresh[@league.opponent(team, round)], @slot_bytes(round, slot))
+    }
+  }
+
+  for team, parity in fresh {
+    if @block(team, @league.parity_round(team)) != parity { return false }
+  }
+
+  true
+}
+
+fn DiskArray.slot_bytes(self, round: Round, slot: Int) -> [u8] {
+  @disks[round].bytes[slot * @block_size..(slot + 1) * @block_size]
+}
+
+// Sets each step's block to the XOR of its team's other blocks.
+fn DiskArray.run(edit self, steps: [Step]) {
+  var window = [u8(0); window_size]
+  for from in 0..@block_size by window_size {
+    size = min(window_size, @block_size - from)
+    for step in steps {
+      window[..size].fill(0)
+      for round in 0..@league.round_count() {
+        if round == step.round or not @league.has_block(step.team, round) { continue }
+        at = @offset_of(step.team, round) + from
+        xor_into(edit window[..size], @disks[round].bytes[at..at + size])
+      }
+
+      at = @offset_of(step.team, step.round) + from
+      @disks[step.round].bytes[at..at + size].copy_from(window[..size])
+    }
+  }
+}
+
+fn DiskArray.offset_of(self, team: Team, round: Round) -> Int {
+  layout.slot_of(@league, team, round) * @block_size
+}
+
+simd fn xor_into(edit total: [u8], bytes: [u8]) {
+  require total.size == bytes.size
+
+  for i in 0..total.size { total[i] ^= bytes[i] }
+}
