@@ -7,7 +7,9 @@ import ./zigzag { Step }
 // of its teams, and this way the second finds it in the cache.
 const window_size = 8192
 
-type Disk { bytes: List<u8> }
+type Disk { bytes: List<u8>, lost_slots: Set<Int> = Set() }
+
+pub data Unrecoverable { lost_disks: List<Round> }
 
 pub type DiskArray {
   pub readonly league: League,
@@ -38,7 +40,50 @@ pub fn DiskArray.new(league: League, contents: [u8]) -> DiskArray {
   array
 }
 
-pub fn DiskArray.read(self) -> List<u8> {
+// Swaps a disk for a blank one, so that nothing is left of what it held.
+pub fn DiskArray.smash(edit self, round: Round) {
+  slots = layout.slots_per_disk(@league)
+  @disks[round] = Disk {
+    bytes: List.filled(slots * @block_size, u8(0)),
+    lost_slots: Set.of(List.filled_by(slots, slot => slot)),
+  }
+}
+
+// The disks that lack any of their blocks, in order.
+pub fn DiskArray.lost_disks(self) -> List<Round> {
+  @all_rounds().filter(round => not @disks[round].lost_slots.is_empty())
+}
+
+// The rounds in which a team lacks its block, in order.
+pub fn DiskArray.lost_by(self, team: Team) -> List<Round> {
+  @all_rounds().filter(round => @league.has_block(team, round) and @block(team, round) is none)
+}
+
+pub fn DiskArray.plan(self) -> List<Step> {
+  lost_disks = @lost_disks()
+  zigzag.plan(@league, lost_disks) else fail Unrecoverable { lost_disks }
+}
+
+// Restores every lost block, or else changes nothing.
+pub fn DiskArray.rebuild(edit self) {
+  claim fails == (old @lost_disks().size > 2)
+  claim if fails { identical(self, old self) }
+
+  @run(@plan())
+}
+
+// Restores the one block that a team lacks.
+pub fn DiskArray.restore(edit self, step: Step) {
+  require @lost_by(step.team) == [step.round]
+
+  @run([step])
+}
+
+// Returns none until all of the disks are whole.
+pub fn DiskArray.read(self) -> List<u8>? {
+  claim (result is none) == (@lost_disks().size > 0)
+
+  if not @lost_disks().is_empty() { return none }
   var contents = List<u8>()
   contents.reserve(@stored_size)
   for round, disk in @disks {
@@ -49,8 +94,10 @@ pub fn DiskArray.read(self) -> List<u8> {
   contents
 }
 
-pub fn DiskArray.block(self, team: Team, round: Round) -> [u8] {
-  @slot_bytes(round, layout.slot_of(@league, team, round))
+// Returns none if the block is lost.
+pub fn DiskArray.block(self, team: Team, round: Round) -> [u8]? {
+  slot = layout.slot_of(@league, team, round)
+  if @disks[round].lost_slots.has(slot) { none } else { @slot_bytes(round, slot) }
 }
 
 // Works out all of the parity afresh. It goes disk by disk, where `run` goes team by team, so that
@@ -66,10 +113,15 @@ pub fn DiskArray.parity_agrees(self) -> Bool {
   }
 
   for team, parity in fresh {
-    if @block(team, @league.parity_round(team)) != parity { return false }
+    stored = @block(team, @league.parity_round(team)) else return false
+    if stored != parity { return false }
   }
 
   true
+}
+
+fn DiskArray.all_rounds(self) -> List<Round> {
+  List.filled_by(@league.round_count(), round => Round(round))
 }
 
 fn DiskArray.slot_bytes(self, round: Round, slot: Int) -> [u8] {
@@ -92,6 +144,10 @@ fn DiskArray.run(edit self, steps: [Step]) {
       at = @offset_of(step.team, step.round) + from
       @disks[step.round].bytes[at..at + size].copy_from(window[..size])
     }
+  }
+
+  for step in steps {
+    _ = @disks[step.round].lost_slots.swap_remove(layout.slot_of(@league, step.team, step.round))
   }
 }
 

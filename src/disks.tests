@@ -53,13 +53,87 @@ test "writing matches the plain version, and reads back" (contents: List<u8>) {
 
 test "blocks that end around the edge of a window" {
   contents = noise(6 * each(window_size - 1, window_size, 2 * window_size + 1) - each(0, 5))
-  array = DiskArray(league_of(5), contents)
+  var array = DiskArray(league_of(5), contents)
   expect array.images() == plain_disks(5, contents)
   expect array.read() == contents
+
+  array.smash(1)
+  array.smash(3)
+  array.rebuild()
+  expect array.images() == plain_disks(5, contents)
 }
 
 test "the parity check notices a flipped bit anywhere" {
   var array = DiskArray(league_of(7), noise(30))
   array.disks[each(0..7)].bytes[each(0..6)] ^= 0x10
   expect not array.parity_agrees()
+}
+
+// The two disks may be the same one, which covers a single loss.
+fn check_every_loss(prime: Int, contents: [u8]) {
+  expected = plain_disks(prime, contents)
+  var array = DiskArray(league_of(prime), contents)
+  for first in 0..prime {
+    for second in first..prime {
+      array.smash(first)
+      array.smash(second)
+      expect array.read() is none
+      array.rebuild()
+      expect array.images() == expected
+      expect array.read() == contents
+      expect array.parity_agrees()
+    }
+  }
+}
+
+test "any two disks come back, in each league" {
+  prime = each(3, 5, 7, 11, 13, 17, 19, 23)
+  check_every_loss(prime, noise(prime * prime))
+}
+
+test "any two disks come back, whatever they hold" (contents: List<u8>) {
+  check_every_loss(each(3, 5, 7), contents)
+}
+
+test "nothing is left of a smashed disk" {
+  var array = DiskArray(league_of(5), noise(12))
+  array.smash(2)
+  expect array.images()[2] == [0, 0, 0, 0]
+  expect array.block(2, 2) is none and array.block(1, 2) is none and array.block(3, 2) is none
+}
+
+test "a rescue never reads a block that's still lost" {
+  contents = noise(45)
+  var array = DiskArray(league_of(7), contents)
+  for round in [each(0..7), each(0..7)] {
+    array.smash(round)
+    array.disks[round].bytes = noise(9)
+  }
+
+  array.rebuild()
+  expect array.images() == plain_disks(7, contents)
+}
+
+test "the plan can be followed a block at a time" {
+  contents = noise(45)
+  var array = DiskArray(league_of(7), contents)
+  array.smash(each(0..7))
+  array.smash(each(0..7))
+  for step in array.plan() {
+    expect array.read() is none
+    array.restore(step)
+  }
+
+  expect array.images() == plain_disks(7, contents)
+  expect array.read() == contents
+}
+
+test "any third loss is unrecoverable" {
+  prime = each(3, 5, 7)
+  lost = Set.of([Round(each(0..prime)), each(0..prime), each(0..prime)]).keys()
+  if lost.size < 3 { return }
+  var array = DiskArray(league_of(prime), noise(45))
+  for round in lost { array.smash(round) }
+  expect array.rebuild() fails Unrecoverable { lost_disks: lost.sorted() }
+  expect array.read() is none
 }
