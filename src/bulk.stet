@@ -1,0 +1,39 @@
+// Times a rescue of many megabytes, without narrating it.
+import ./disks { DiskArray }
+import ./layout
+import ./league { League, Round }
+import ./outcome { Outcome }
+import ./records
+import ./wording
+
+// No list could hold much more.
+pub type Megabytes = Int where 1 <= it <= 100_000_000
+
+pub fn run(league: League, megabytes: Megabytes, smashed: [Round]) -> Outcome {
+  original = records.ledger(megabytes * 1_000_000)
+  writing_began = Clock.monotonic()
+  var array = DiskArray(league, original)
+  Console.print(
+    "Wrote {megabytes} MB of trophy records to {league.round_count()} disks in {time_since(writing_began)}."
+  )
+
+  for round in smashed { array.smash(round) }
+  Console.print("Smashed {wording.disks(smashed)}.")
+
+  rescue_began = Clock.monotonic()
+  array.rebuild() catch e {
+    Console.print(wording.unrecoverable(e.lost_disks))
+    return :unrecoverable
+  }
+
+  blocks = (smashed.size * layout.slots_per_disk(league)).with_noun("block", "blocks")
+  Console.print(
+    "Rebuilt {blocks} of {array.block_size.with_noun("byte", "bytes")} in {time_since(rescue_began)}."
+  )
+  Console.print(outcome.verify(array, original))
+  :rescued
+}
+
+fn time_since(start: MonotonicTime) -> Text {
+  "{((Clock.monotonic() - start).float_seconds() * 1000.0).to_fixed(1)} ms"
+}

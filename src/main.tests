@@ -1,0 +1,43 @@
+import server/scenarios { CommandResult, run_command }
+
+fn with_tool(scene: fn()) { scenarios.run(main, autostart: false, scene) }
+
+fn refusal(message: Str) -> CommandResult {
+  CommandResult { exit_code: 2, stderr: "rescue: {message} (see --help)\n" }
+}
+
+test "bulk rescues two disks" with scenarios {
+  with_tool(() => {
+    result = run_command("bulk 5 2 -m 1")
+    expect result.exit_code == 0
+    [wrote, smashed, rebuilt, verified] = result.stdout.lines() else panic("expected four lines")
+    expect wrote.starts_with("Wrote 1 MB of trophy records to 7 disks in ")
+    expect smashed == "Smashed disks 2 and 5."
+    expect rebuilt.starts_with("Rebuilt 6 blocks of 66,667 bytes in ")
+    expect verified == "All 1,000,000 bytes are as written, and parity agrees with a fresh count."
+  })
+}
+
+test "bulk reports a third loss" with scenarios {
+  with_tool(() => {
+    result = run_command("bulk 1 2 7 -m 1")
+    expect result.exit_code == 1
+    expect result.stdout.lines().last()
+      == "Unrecoverable: disks 1, 2 and 7 are lost, and parity can only make up for two."
+  })
+}
+
+test "bulk refuses a bad command line" with scenarios {
+  with_tool(() => {
+    expect run_command("bulk") == refusal("name at least one disk")
+    expect run_command("bulk 2 2") == refusal("disk 2 can only be smashed once")
+    for disk in ["0", "8", "two", "-1", "99999999999999999999"] {
+      expect run_command("bulk 1 {disk}") == refusal("the disks are numbered from 1 to 7")
+    }
+
+    for prime in [-3, 0, 1, 2, 9, 65_537] {
+      expect run_command("bulk 1 -p {prime}")
+        == refusal("--prime must be an odd prime below 65,536")
+    }
+  })
+}

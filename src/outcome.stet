@@ -1,0 +1,16 @@
+// How a rescue ended. Success is never taken on trust: the disks are compared with what was
+// written.
+import ./disks { DiskArray }
+
+pub table Outcome | exit_code: u8 {
+  rescued         | 0
+  unrecoverable   | 1
+}
+
+// The original is only used here, after the rescue is over.
+pub fn verify(array: DiskArray, original: [u8]) -> Text {
+  contents = array.read() else panic("the rescue left a block out")
+  if contents != original { panic("the rescue changed the records") }
+  if not array.parity_agrees() { panic("the rescue left wrong parity") }
+  "All {original.size.with_commas()} bytes are as written, and parity agrees with a fresh count."
+}

@@ -1,0 +1,23 @@
+#!/bin/sh
+# Rescues tens of megabytes with the built program, and holds each rescue to a second.
+set -e
+
+rescue() {
+  "$PROGRAM" bulk --megabytes 64 "$@" > report
+  cat report
+  grep -q '^All 64,000,000 bytes are as written, and parity agrees' report
+  ms=$(sed -n 's/^Rebuilt .* in \([0-9]*\)\.[0-9] ms\.$/\1/p' report)
+  test "$ms" -lt 1000
+}
+
+for first in 1 2 3 4 5 6; do
+  for second in $(seq $((first + 1)) 7); do rescue "$first" "$second"; done
+done
+
+rescue --prime 3 1 2
+rescue --prime 101 40 101
+
+code=0
+"$PROGRAM" bulk 1 4 6 > report || code=$?
+test "$code" -eq 1
+grep -q '^Unrecoverable: disks 1, 4 and 6 are lost' report
