@@ -61,6 +61,8 @@ pub fn DiskArray.lost_by(self, team: Team) -> List<Round> {
 
 pub fn DiskArray.plan(self) -> List<Step> {
   lost_disks = @lost_disks()
+
+  // allow(slow-guard): it only loops over the lost disks, once for each rescue
   zigzag.plan(@league, lost_disks) else fail Unrecoverable { lost_disks }
 }
 

@@ -1,14 +1,22 @@
 import cli
 import ./bulk
 import ./choice
-import ./league { League }
+import ./league { League, Round }
 import ./outcome { Outcome }
+import ./story
+import ./teams
 
 // Stores a club's trophy records on disks laid out by a round robin, and rescues any two of them.
 data Options { command: Command }
 
 type Command =
-  | bulk(disks: List<Text>, Bulk)  // time a large rescue, without the story
+  | watch(disks: List<Text>, Story)  // smash some disks, and watch the records return
+  | bulk(disks: List<Text>, Bulk)    // time a large rescue, without the story
+
+data Story {
+  prime: Int = 7,          // how many disks: 3, 5, 7 or 11
+  pause: Duration = 1.5s,  // how long each scene stays on a terminal
+}
 
 data Bulk {
   prime: Int = 7,                  // how many disks, which may be any odd prime
@@ -16,15 +24,31 @@ data Bulk {
 }
 
 Options is cli.Cli { command as "COMMAND" }
+Story is cli.Cli { prime as "-p --prime" }
 Bulk is cli.Cli { prime as "-p --prime", megabytes as "-m --megabytes" }
+
+fn league_of(prime: Int) -> League {
+  League.of(prime) else fail cli.invalid("rescue", "--prime must be an odd prime below 65,536")
+}
+
+fn small_league_of(prime: Int) -> League {
+  if League.of(prime) is some(league) and teams.can_name(league) { return league }
+  fail cli.invalid("rescue", "--prime must be 3, 5, 7 or 11, though bulk takes larger ones")
+}
+
+fn disks_of(league: League, words: [Text]) -> List<Round> {
+  choice.disks(league, words) catch e { fail cli.invalid("rescue", "{e}") }
+}
 
 fn run(command: Command) -> Outcome {
   match command {
+    :watch(words, options) => {
+      league = small_league_of(options.prime)
+      story.tell(league, disks_of(league, words), options.pause)
+    }
     :bulk(words, options) => {
-      league = League.of(options.prime)
-        else fail cli.invalid("rescue", "--prime must be an odd prime below 65,536")
-      smashed = choice.disks(league, words) catch e { fail cli.invalid("rescue", "{e}") }
-      bulk.run(league, options.megabytes, smashed)
+      league = league_of(options.prime)
+      bulk.run(league, options.megabytes, disks_of(league, words))
     }
   }
 }

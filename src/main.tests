@@ -41,3 +41,32 @@ test "bulk refuses a bad command line" with scenarios {
     }
   })
 }
+
+test "watch shows the records going and coming back" with scenarios {
+  with_tool(() => {
+    result = run_command("watch 2 4 -p 5")
+    expect result.exit_code == 0
+    (before, some(rest)) =
+      result.stdout.cut_text("CRUNCH! You smash disks 2 and 4.") else panic("no smash")
+    (during, some(after)) = rest.cut_text("RESCUED!") else panic("no rescue")
+    expect before.contains("A-C 1972 ") and after.contains("A-C 1972 ")
+    expect during.contains("A-C ░░░░░") and not after.contains("░")
+    expect after.contains("All 192 bytes are as written")
+  })
+}
+
+test "watch reports a third loss" with scenarios {
+  with_tool(() => {
+    result = run_command("watch 3 1 2")
+    expect result.exit_code == 1
+    expect result.stdout.contains("Unrecoverable: disks 1, 2 and 3 are lost")
+    expect not result.stdout.contains("RESCUED")
+  })
+}
+
+test "only a small league is narrated" with scenarios {
+  with_tool(() => {
+    expect run_command("watch 1 2 -p {each(9, 13)}")
+      == refusal("--prime must be 3, 5, 7 or 11, though bulk takes larger ones")
+  })
+}

@@ -1,0 +1,52 @@
+// Narrates the rescue of a small array, which has one record in each block.
+import colors
+import tasks
+import terminal
+import extra/tui
+import ./disks { DiskArray }
+import ./drawing { Line, line }
+import ./layout
+import ./league { League, Round }
+import ./outcome { Outcome }
+import ./records
+import ./wording
+
+type Stage { palette: colors.ColorSupport, pause: Duration }
+
+// Prints some lines, and a blank one after them.
+fn Stage.show(self, lines: [Line]) {
+  for runs in lines { Console.print(tui.format_runs(runs, @palette).trim_end()) }
+  Console.print("")
+}
+
+fn Stage.wait(self) {
+  if Terminal.is_terminal(:output) { _ = tasks.sleep(@pause) }
+}
+
+pub fn tell(league: League, smashed: [Round], pause: Duration) -> Outcome {
+  stage = Stage { palette: terminal.palette(:output), pause }
+  original = records.ledger(layout.data_block_count(league) * records.record_size)
+  var array = DiskArray(league, original)
+  stage.show(drawing.introduction(league))
+  stage.show(drawing.fixtures(array))
+  stage.wait()
+  stage.show(drawing.ledger(array, []))
+  stage.wait()
+
+  for round in smashed { array.smash(round) }
+  stage.show([line("CRUNCH! You smash {wording.disks(smashed)}.", drawing.heading)])
+  stage.show(drawing.fixtures(array))
+  stage.show(drawing.ledger(array, []))
+  stage.wait()
+
+  array.rebuild() catch e {
+    stage.show([line(wording.unrecoverable(e.lost_disks), drawing.bad)])
+    return :unrecoverable
+  }
+
+  verdict = outcome.verify(array, original)
+  stage.show([line("RESCUED!", drawing.heading)])
+  stage.show(drawing.ledger(array, smashed))
+  stage.show([line(verdict, drawing.good)])
+  :rescued
+}

@@ -1,0 +1,23 @@
+// The names of the teams in a league that's small enough to draw. Each has its own initial.
+import ./league { League, Round, Team }
+
+const member_names: List<Str> = [
+  "Alpacas", "Badgers", "Cobras", "Dingoes", "Eagles", "Foxes", "Geckos", "Herons", "Ibises",
+  "Jackals",
+]
+
+pub fn can_name(league: League) -> Bool { league.member_count() <= member_names.size }
+
+pub fn name(league: League, team: Team) -> Str {
+  if team == league.first_guest() { return "Yetis" }
+  if team == league.second_guest() { return "Zebras" }
+  member_names[team]
+}
+
+pub fn initial(league: League, team: Team) -> Str { name(league, team)[..1] }
+
+// As in "A-C". A match has the same label from either side.
+pub fn match_label(league: League, team: Team, round: Round) -> Text {
+  initials = [initial(league, team), initial(league, league.opponent(team, round))]
+  initials.sorted().join("-")
+}
