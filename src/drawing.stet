@@ -1,17 +1,20 @@
 // Draws the disks as lines of styled text. Color only helps: each picture can be read without it.
 import codec
 import extra/tui { Run, Style }
+import ./cycle { RoundPair }
 import ./disks { DiskArray }
 import ./layout
 import ./league { League, Round, Team }
 import ./teams
 import ./wording
+import ./zigzag { Step }
 
 pub type Line = List<Run>
 
 pub const heading = Style { bold: true }
 pub const good = Style { color: :green, bold: true }
 pub const bad = Style { color: :red }
+const spotlight = Style { bold: true, reverse: true }
 const faint = Style { dim: true }
 const parity = Style { color: :yellow }
 
@@ -86,4 +89,78 @@ fn contents(array: DiskArray, team: Team, round: Round, style: Style) -> Line {
   }
 
   line(block[..width].utf8() else panic("a record is text"), style)
+}
+
+// The broken cycle, with a key.
+pub fn broken_cycle(array: DiskArray, rounds: RoundPair) -> List<Line> {
+  key = [
+    line("Strokes down are matches on {wording.disks([rounds.first])},"),
+    line("and strokes up are on {wording.disks([rounds.second])}."),
+    line("░", bad) + line(" is a lost block, and ") + line("·", faint) + line(" never held one."),
+  ]
+
+  [line("These two rounds form one cycle through every team."), line("")]
+    + side_by_side(cycle_rows(array, rounds, none), key)
+}
+
+// Tells of a step that has just been taken, beside the cycle if there is one.
+pub fn restored(array: DiskArray, rounds: RoundPair?, step: Step) -> List<Line> {
+  league = array.league
+  label = teams.match_label(league, step.team, step.round)
+  var sources = List<Text>()
+  for round in 0..league.round_count() {
+    if round != step.round and league.has_block(step.team, round) {
+      sources.push(teams.match_label(league, step.team, round))
+    }
+  }
+
+  caption = [
+    line("The {teams.name(league, step.team)} restore {label}, on {wording.disks([step.round])}."),
+    line("{sources.join(" ⊕ ")}", faint),
+    line("= ") + contents(array, step.team, step.round, good),
+  ]
+
+  pair = rounds else return caption
+  side_by_side(cycle_rows(array, pair, step.team), caption)
+}
+
+// Teams take turns on the top and bottom rows, with their matches between. The first guest is at
+// both ends.
+fn cycle_rows(array: DiskArray, rounds: RoundPair, active: Team?) -> List<Line> {
+  league = array.league
+  var top = line("  "), middle = line("  "), bottom = line("  ")
+  for place, team in cycle.teams(league, rounds) {
+    style = if team == active {
+      spotlight
+    } else if league.is_member(team) {
+      heading
+    } else {
+      faint
+    }
+
+    initial = line(teams.initial(league, team), style) + line(" ")
+    top += if place % 2 == 0 { initial } else { line("  ") }
+    bottom += if place % 2 == 0 { line("  ") } else { initial }
+    middle += line(" ")
+      + stroke(array, team, rounds.after(place), if place % 2 == 0 { "\\" } else { "/" })
+  }
+
+  [
+    top + line(teams.initial(league, league.first_guest()), faint),
+    middle + line(" "),
+    bottom + line(" "),
+  ]
+}
+
+fn stroke(array: DiskArray, team: Team, round: Round, slope: Str) -> Line {
+  league = array.league
+  lower = min(team, league.opponent(team, round))
+  if not league.has_block(lower, round) { return line("·", faint) }
+  if array.block(lower, round) is none { line("░", bad) } else { line(slope, good) }
+}
+
+fn side_by_side(left: [Line], right: [Line]) -> List<Line> {
+  require left.size == right.size
+
+  List.filled_by(left.size, row => left[row] + line("  ") + right[row])
 }

@@ -32,3 +32,23 @@ test "the ledger has a gap for each lost record" {
   for i, record in written.lines() { expect drawn.contains(record.trim_end()) == (i != 1) }
   expect drawn.contains("A-C {"░".repeat(31)}")
 }
+
+test "a step mends one stroke of the zigzag" {
+  var array = example(5)
+  array.smash(0)
+  array.smash(1)
+  rounds = RoundPair { first: 0, second: 1 }
+  expect plain(cycle_rows(array, rounds, none)) == """
+      Y   C   Z   Y
+       ░ ░ ░ · · ░
+        A   D   B
+    """
+
+  step = Step { team: 3, round: 0 }
+  array.restore(step)
+  expect plain(restored(array, rounds, step)) == """
+      Y   C   Z   Y  The Dingoes restore C-D, on disk 1.
+       ░ ░ \\ · · ░   B-D ⊕ D-Y ⊕ A-D
+        A   D   B    = 1971 Lost Ball Urn  Nell Ivers
+    """
+}

@@ -70,3 +70,18 @@ test "only a small league is narrated" with scenarios {
       == refusal("--prime must be 3, 5, 7 or 11, though bulk takes larger ones")
   })
 }
+
+test "every story has a step for each lost block, and fits 80 columns" with scenarios {
+  prime = each(3, 5, 7, 11)
+  with_tool(() => {
+    for first in 1..=prime {
+      for second in first..=prime {
+        disks = if first == second { ["{first}"] } else { ["{second}", "{first}"] }
+        result = run_command("watch {disks.join(" ")} -p {prime}")
+        expect result.exit_code == 0
+        expect result.stdout.count(", on disk ") == disks.size * (prime - 1) / 2
+        expect result.stdout.lines().all(line => line.char_count() <= 80)
+      }
+    }
+  })
+}

@@ -3,6 +3,7 @@ import colors
 import tasks
 import terminal
 import extra/tui
+import ./cycle { RoundPair }
 import ./disks { DiskArray }
 import ./drawing { Line, line }
 import ./layout
@@ -39,11 +40,21 @@ pub fn tell(league: League, smashed: [Round], pause: Duration) -> Outcome {
   stage.show(drawing.ledger(array, []))
   stage.wait()
 
-  array.rebuild() catch e {
+  plan = array.plan() catch e {
     stage.show([line(wording.unrecoverable(e.lost_disks), drawing.bad)])
     return :unrecoverable
   }
 
+  rounds: RoundPair? = if smashed is [first, second] { RoundPair { first, second } } else { none }
+  if rounds is some(pair) { stage.show(drawing.broken_cycle(array, pair)) }
+  stage.show([line("A team that lacks only one block can restore it, as the XOR of its others.")])
+  for step in plan {
+    stage.wait()
+    array.restore(step)
+    stage.show(drawing.restored(array, rounds, step))
+  }
+
+  stage.wait()
   verdict = outcome.verify(array, original)
   stage.show([line("RESCUED!", drawing.heading)])
   stage.show(drawing.ledger(array, smashed))
