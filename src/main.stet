@@ -1,4 +1,5 @@
 import cli
+import io
 import ./bulk
 import ./choice
 import ./league { League, Round }
@@ -44,7 +45,8 @@ fn run(command: Command) -> Outcome {
   match command {
     :watch(words, options) => {
       league = small_league_of(options.prime)
-      story.tell(league, disks_of(league, words), options.pause)
+      picked: List<Round>? = if words.is_empty() { none } else { disks_of(league, words) }
+      story.tell(league, picked, options.pause)
     }
     :bulk(words, options) => {
       league = league_of(options.prime)
@@ -55,6 +57,13 @@ fn run(command: Command) -> Outcome {
 
 fn main() -> u8 {
   options = cli.read<Options>("rescue") catch e { return cli.report(e) }
-  ending = run(options.command) catch e { return cli.report(e) }
+  ending = run(options.command) catch e {
+    return match e {
+      cli.Error(mistake) => cli.report(mistake)
+      story.NothingPicked(_) => io.report(2, "rescue: the input ended before any disk was picked")
+      io.Error(reason) => io.report(2, "rescue: {reason}")
+    }
+  }
+
   ending.exit_code
 }

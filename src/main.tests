@@ -85,3 +85,27 @@ test "every story has a step for each lost block, and fits 80 columns" with scen
     }
   })
 }
+
+test "with no disks named, it asks until the answer is good" with scenarios {
+  with_tool(() => {
+    result = run_command("watch", input: concat(["\n8 1\n3 3\n", [u8(0xff)], "\n 6, 3\r\n"]))
+    expect result.exit_code == 0
+    expect result.stdout.lines()
+        .filter(line => line.starts_with("Try") or line.starts_with("CRUNCH"))
+      == [
+        "Try again: name at least one disk.",
+        "Try again: the disks are numbered from 1 to 7.",
+        "Try again: disk 3 can only be smashed once.",
+        "Try again: the disks are numbered from 1 to 7.",
+        "CRUNCH! You smash disks 3 and 6.",
+      ]
+  })
+}
+
+test "the input may end before any disk is picked" with scenarios {
+  with_tool(() => {
+    result = run_command("watch")
+    expect result.exit_code == 2
+    expect result.stderr == "rescue: the input ended before any disk was picked\n"
+  })
+}

@@ -1,8 +1,11 @@
 // Narrates the rescue of a small array, which has one record in each block.
 import colors
+import io
+import system
 import tasks
 import terminal
 import extra/tui
+import ./choice
 import ./cycle { RoundPair }
 import ./disks { DiskArray }
 import ./drawing { Line, line }
@@ -11,6 +14,9 @@ import ./league { League, Round }
 import ./outcome { Outcome }
 import ./records
 import ./wording
+
+// The input ended before any disk was picked.
+pub data NothingPicked {}
 
 type Stage { palette: colors.ColorSupport, pause: Duration }
 
@@ -24,7 +30,31 @@ fn Stage.wait(self) {
   if Terminal.is_terminal(:output) { _ = tasks.sleep(@pause) }
 }
 
-pub fn tell(league: League, smashed: [Round], pause: Duration) -> Outcome {
+// Returns none if the input has ended.
+fn ask(question: Str) -> Text? {
+  io.write_stdout("{question} ")
+  answer = io.read_stdin_line(system.no_limit)
+
+  // A terminal has echoed the player's line break.
+  if answer is none or not Terminal.is_terminal(:input) { Console.print("") }
+  Console.print("")
+  (try answer).trim().utf8_lossy()
+}
+
+fn Stage.ask_for_disks(self, league: League) -> List<Round> {
+  loop {
+    answer = ask("Which two disks will you smash (1 to {league.round_count()})?")
+      else fail NothingPicked {}
+    words = answer.replace(",", " ").words().map(word => copy word)
+    return choice.disks(league, words) catch e {
+      @show([line("Try again: {e}.", drawing.bad)])
+      continue
+    }
+  }
+}
+
+// Asks which disks to smash if none have been picked.
+pub fn tell(league: League, picked: List<Round>?, pause: Duration) -> Outcome {
   stage = Stage { palette: terminal.palette(:output), pause }
   original = records.ledger(layout.data_block_count(league) * records.record_size)
   var array = DiskArray(league, original)
@@ -32,8 +62,9 @@ pub fn tell(league: League, smashed: [Round], pause: Duration) -> Outcome {
   stage.show(drawing.fixtures(array))
   stage.wait()
   stage.show(drawing.ledger(array, []))
-  stage.wait()
 
+  if picked is not none { stage.wait() }
+  smashed = picked else stage.ask_for_disks(league)
   for round in smashed { array.smash(round) }
   stage.show([line("CRUNCH! You smash {wording.disks(smashed)}.", drawing.heading)])
   stage.show(drawing.fixtures(array))
