@@ -37,21 +37,31 @@ pub fn introduction(league: League) -> List<Line> {
 // A row for each disk, with the match that takes no room beside it.
 pub fn fixtures(array: DiskArray) -> List<Line> {
   league = array.league
-  slots = layout.slots_per_disk(league)
-  rule = List.filled(slots, "─────").join("─")
+  rule = List.filled(layout.slots_per_disk(league), "─────").join("─")
   var lines: List<Line> = [line("          ┌{rule}┐", faint)]
   for round in 0..league.round_count() {
-    var row = line("  disk {"{wording.disk_number(round)}".pad_end(3)}")
-    for slot in 0..slots {
-      row += line("│", faint) + cell(array, layout.team_in(league, round, slot), round)
-    }
-
-    row += line("│ {teams.match_label(league, league.second_guest(), round)}", faint)
+    var row = disk_row(array, round)
+    row += line(" {teams.match_label(league, league.second_guest(), round)}", faint)
     if array.lost_disks().has(round) { row += line("  smashed", bad) }
     lines.push(row)
   }
 
   lines + [line("          └{rule}┘", faint)]
+}
+
+// A row for each disk that still lacks blocks. It leaves the player to find the cycle.
+pub fn still_lost(array: DiskArray) -> List<Line> {
+  array.lost_disks().map(round => disk_row(array, round))
+}
+
+fn disk_row(array: DiskArray, round: Round) -> Line {
+  number = "{wording.disk_number(round)}"
+  var row = line("  disk {number.pad_end(3)}") + line("│", faint)
+  for slot in 0..layout.slots_per_disk(array.league) {
+    row += cell(array, layout.team_in(array.league, round, slot), round) + line("│", faint)
+  }
+
+  row
 }
 
 fn cell(array: DiskArray, team: Team, round: Round) -> Line {
@@ -91,8 +101,8 @@ fn contents(array: DiskArray, team: Team, round: Round, style: Style) -> Line {
   line(block[..width].utf8() else panic("a record is text"), style)
 }
 
-// The broken cycle, with a key.
-pub fn broken_cycle(array: DiskArray, rounds: RoundPair) -> List<Line> {
+// The cycle of the two smashed disks, with a key.
+pub fn cycle_with_key(array: DiskArray, rounds: RoundPair) -> List<Line> {
   key = [
     line("Strokes down are matches on {wording.disks([rounds.first])},"),
     line("and strokes up are on {wording.disks([rounds.second])}."),

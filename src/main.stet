@@ -12,6 +12,7 @@ data Options { command: Command }
 
 type Command =
   | watch(disks: List<Text>, Story)  // smash some disks, and watch the records return
+  | play(disks: List<Text>, Story)   // smash some disks, and find each step yourself
   | bulk(disks: List<Text>, Bulk)    // time a large rescue, without the story
 
 data Story {
@@ -41,13 +42,16 @@ fn disks_of(league: League, words: [Text]) -> List<Round> {
   choice.disks(league, words) catch e { fail cli.invalid("rescue", "{e}") }
 }
 
+fn tell(mode: story.Mode, words: [Text], options: Story) -> Outcome {
+  league = small_league_of(options.prime)
+  picked: List<Round>? = if words.is_empty() { none } else { disks_of(league, words) }
+  story.tell(mode, league, picked, options.pause)
+}
+
 fn run(command: Command) -> Outcome {
   match command {
-    :watch(words, options) => {
-      league = small_league_of(options.prime)
-      picked: List<Round>? = if words.is_empty() { none } else { disks_of(league, words) }
-      story.tell(league, picked, options.pause)
-    }
+    :watch(words, options) => tell(:watch, words, options)
+    :play(words, options) => tell(:play, words, options)
     :bulk(words, options) => {
       league = league_of(options.prime)
       bulk.run(league, options.megabytes, disks_of(league, words))

@@ -109,3 +109,17 @@ test "the input may end before any disk is picked" with scenarios {
     expect result.stderr == "rescue: the input ended before any disk was picked\n"
   })
 }
+
+test "play keeps the score" with scenarios {
+  with_tool(() => {
+    perfect = run_command("play -p 5", input: "1 2\nd\nb\nc\na\n")
+    expect perfect.exit_code == 0
+    expect perfect.stdout.contains("A clean sheet!") and perfect.stdout.contains("RESCUED!")
+
+    // There's a miss, a typo, a hint and a step, and then the input ends.
+    muddled = run_command("play 1 2 -p 5", input: "a\nq\n\nd\n")
+    expect muddled.exit_code == 0
+    expect muddled.stdout.contains("You found 1 step, with 3 hints and 1 miss.")
+    expect muddled.stdout.contains("RESCUED!")
+  })
+}

@@ -12,8 +12,13 @@ import ./drawing { Line, line }
 import ./layout
 import ./league { League, Round }
 import ./outcome { Outcome }
+import ./puzzle { Score }
 import ./records
 import ./wording
+import ./zigzag { Step }
+
+// Whether the program or the player finds each step.
+pub type Mode = watch | play
 
 // The input ended before any disk was picked.
 pub data NothingPicked {}
@@ -53,8 +58,57 @@ fn Stage.ask_for_disks(self, league: League) -> List<Round> {
   }
 }
 
+fn Stage.narrate(self, edit array: DiskArray, plan: [Step], rounds: RoundPair?) {
+  if rounds is some(pair) { @show(drawing.cycle_with_key(array, pair)) }
+  for step in plan {
+    @wait()
+
+    // allow(slow-guard): it only loops over the disks of a small league
+    array.restore(step)
+    @show(drawing.restored(array, rounds, step))
+  }
+}
+
+// The cycle would give the answers away, so it's drawn last.
+fn Stage.quiz(self, edit array: DiskArray, plan: [Step], rounds: RoundPair?) {
+  var score = Score {}
+  while puzzle.next_step(array, plan) is some(hint) {
+    @show(drawing.still_lost(array))
+    step = @ask_for_step(array, hint, edit score)
+
+    // allow(slow-guard): it only loops over the disks of a small league
+    array.restore(step)
+    @show(drawing.restored(array, none, step))
+  }
+
+  @wait()
+  if rounds is some(pair) { @show(drawing.cycle_with_key(array, pair)) }
+  @show([line(score.summary(), drawing.heading)])
+}
+
+// An empty answer takes the hint, and so does the end of the input.
+fn Stage.ask_for_step(self, array: DiskArray, hint: Step, edit score: Score) -> Step {
+  while ask("Which team can restore a block (or Enter for a hint)?") is some(answer)
+      and not answer.is_empty() {
+    match puzzle.judge(array, answer) {
+      :right(step) => {
+        score.found += 1
+        return step
+      }
+      :miss(reason) => {
+        score.misses += 1
+        @show([line(reason, drawing.bad)])
+      }
+      :unknown_team => @show([line("Try again: give a team's initial or its name.", drawing.bad)])
+    }
+  }
+
+  score.hints += 1
+  hint
+}
+
 // Asks which disks to smash if none have been picked.
-pub fn tell(league: League, picked: List<Round>?, pause: Duration) -> Outcome {
+pub fn tell(mode: Mode, league: League, picked: List<Round>?, pause: Duration) -> Outcome {
   stage = Stage { palette: terminal.palette(:output), pause }
   original = records.ledger(layout.data_block_count(league) * records.record_size)
   var array = DiskArray(league, original)
@@ -77,12 +131,10 @@ pub fn tell(league: League, picked: List<Round>?, pause: Duration) -> Outcome {
   }
 
   rounds: RoundPair? = if smashed is [first, second] { RoundPair { first, second } } else { none }
-  if rounds is some(pair) { stage.show(drawing.broken_cycle(array, pair)) }
   stage.show([line("A team that lacks only one block can restore it, as the XOR of its others.")])
-  for step in plan {
-    stage.wait()
-    array.restore(step)
-    stage.show(drawing.restored(array, rounds, step))
+  match mode {
+    :watch => stage.narrate(edit array, plan, rounds)
+    :play => stage.quiz(edit array, plan, rounds)
   }
 
   stage.wait()

@@ -21,3 +21,15 @@ pub fn match_label(league: League, team: Team, round: Round) -> Text {
   initials = [initial(league, team), initial(league, league.opponent(team, round))]
   initials.sorted().join("-")
 }
+
+// Finds a team by its name or its initial, in either case.
+pub fn find(league: League, word: Str) -> Team? {
+  for team in 0..league.team_count() {
+    if word.equals_no_case_ascii(name(league, team))
+        or word.equals_no_case_ascii(initial(league, team)) {
+      return team
+    }
+  }
+
+  none
+}
