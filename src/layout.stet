@@ -29,6 +29,12 @@ pub fn team_in(league: League, round: Round, slot: Int) -> Team {
   require round < league.round_count(), 0 <= slot < slots_per_disk(league)
   claim league.has_block(result, round) and slot_of(league, result, round) == slot
 
+  // Nothing is stored for the second guest, and data is only stored for two members.
+  claim league.is_member(result) and league.opponent(result, round) != league.second_guest()
+  claim if slot >= first_data_slot(league, round) {
+    league.is_member(league.opponent(result, round))
+  }
+
   place = if slot >= distance(league, league.second_guest(), round) { slot + 1 } else { slot }
   team = if round >= place { round - place } else { round - place + league.prime }
   min(team, league.opponent(team, round))

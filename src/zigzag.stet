@@ -16,6 +16,8 @@ pub data Step { team: Team, round: Round }
 pub fn plan(league: League, lost: [Round]) -> List<Step>? {
   require every round in lost { round < league.round_count() }
   require every i in 1..lost.size { lost[i - 1] < lost[i] }
+  claim never panics
+  claim terminates
   claim (result is none) == (lost.size > 2)
   claim if result is some(steps) {
     is_possible(league, lost, steps) and is_complete(league, lost, steps)
