@@ -66,7 +66,6 @@ fn plan_one(league: League, round: Round) -> List<Step> {
 
   var steps = List<Step>()
   for team in 0..league.member_count() {
-    invariant every step in steps { step.round == round and league.has_block(step.team, round) }
     invariant every earlier in 0..team { is_whole(league, steps, steps.size, earlier, round) }
 
     if league.has_block(team, round) and team < league.opponent(team, round) {
@@ -94,7 +93,6 @@ fn plan_two(league: League, rounds: RoundPair) -> List<Step> {
 
   for place in reverse 1..start {
     invariant steps.size == league.prime - place
-    invariant every at in 0..steps.size { steps[at] == step_at(rounds, order, start, at) }
 
     steps.push(Step { team: order[place], round: rounds.after(place - 1) })
   }

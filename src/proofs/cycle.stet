@@ -23,10 +23,9 @@ proof fn no_zero_divisors(prime: Int, x: Int, y: Int, quotient: Int) {
   decreases x
 
   if x > 1 {
+    // This is the one place that needs the number to be prime.
     prove prime % x != 0
     no_zero_divisors(prime, prime % x, y, y - prime / x * quotient)
-    prove prime % x == prime - prime / x * x
-    prove if x * y == quotient * prime { prime % x * y == (y - prime / x * quotient) * prime }
   }
 }
 
@@ -53,8 +52,6 @@ proof fn places_differ(prime: Int, rounds: RoundPair, i: Int, j: Int) {
   claim team_at(prime, rounds, i) != team_at(prime, rounds, j)
 
   half = (swing(i) - swing(j)) / 2
-  prove swing(i) - swing(j) == 2 * half
-  prove unwound(rounds, i) - unwound(rounds, j) == 2 * half * (rounds.second - rounds.first)
   laps = unwound(rounds, i).floor_div(prime) - unwound(rounds, j).floor_div(prime)
   no_signed_zero_divisors(prime, half, rounds.second - rounds.first, laps)
 }
@@ -89,6 +86,8 @@ proof fn formula_follows_fixtures(league: League, rounds: RoundPair, place: Int)
   places_differ(prime, rounds, place, prime)
   if place > 1 { places_differ(prime, rounds, place, 1) }
   prove team != round
+
+  // Each match mirrors the walk across its round's team.
   prove unwound(rounds, place + 1) == 2 * round - unwound(rounds, place)
   laps = unwound(rounds, place).floor_div(prime)
   wrap = if 2 * round < team { -1 } else if 2 * round - team >= prime { 1 } else { 0 }

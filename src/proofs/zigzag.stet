@@ -57,15 +57,8 @@ proof fn member_takes_turn(
   claim is_whole(league, steps, steps.size, order[place], rounds.first)
   claim is_whole(league, steps, steps.size, order[place], rounds.second)
 
-  next = if place == league.prime { 0 } else { place + 1 }
   prove league.opponent(order[place - 1], rounds.after(place - 1)) == order[place]
   prove league.opponent(order[place], rounds.after(place - 1)) == order[place - 1]
-  prove league.opponent(order[place], rounds.after(place)) == order[next]
-  prove order[place] != order[0] and order[place] != order[start]
-  prove if next != start { order[next] != order[start] }
-  prove if place - 1 != start { order[place - 1] != order[start] }
-  before = if place > start { place - 1 } else { place + 1 }
-  prove if before != start { steps[turn - 1] == Step { team: order[before], round: near } }
 }
 
 proof fn arms_are_a_rescue(
@@ -102,7 +95,6 @@ proof fn arms_are_a_rescue(
     is_whole(league, steps, steps.size, team, rounds.first)
       and is_whole(league, steps, steps.size, team, rounds.second)
   } by {
-    prove order.has(team)
     if order.find(team) is some(place) {
       member_takes_turn(league, rounds, order, start, steps, place)
     }
