@@ -12,3 +12,14 @@
 5. The fixtures are a true round robin, and any two rounds form one cycle through every team.
 6. Guests' matches hold no data, and each other team's parity is on the disk where it meets the first guest.
 7. Tens of megabytes come back in about a second.
+
+## Other rules that a user would notice
+- One disk may be smashed by itself. Naming none in `bulk`, or naming one twice, is refused.
+- After a third loss, the story still shows the records that survived, but restores nothing.
+- `watch` and `play` take the primes 3, 5, 7 and 11, so that they fit 80 columns. Each block there is one record of 32 bytes.
+- `bulk` takes any odd prime below 65,536, where an array already has two billion blocks. It cuts the records into one equal block for each data match, and pads the end with zeros.
+- A megabyte is a million bytes. `bulk` needs over three times its size in memory, since it keeps the original and reads everything back to compare.
+- The records are the same on every run.
+- Pauses (`--pause`, 1.5 s by default) and colors are only for a terminal.
+- A bad answer at a prompt is asked again. Disks there are separated by spaces or commas.
+- In `play`, a team is named by its initial or its name, in either case. A team that can't restore a block counts as a miss, and a typo doesn't. An empty line takes a hint, and if the input ends, the remaining steps are all hints.
