@@ -1,9 +1,11 @@
 // The club's made-up trophy records. Each is a line of fixed width: a year, a trophy and a winner.
 import random
+import ./source { Source }
 
+const season_width = "1971 ".size
 const trophy_width = 15
 const winner_width = 11
-pub const record_size = "1971 ".size + trophy_width + winner_width + "\n".size
+pub const record_size = season_width + trophy_width + winner_width + "\n".size
 
 const first_season = 1971
 const season_count = 56
@@ -20,23 +22,96 @@ const winners: List<Str> = [
   "Oz Petrov", "Pia Chandra",
 ]
 
-// Returns this many bytes of records, which are the same on every run. The last may be cut short.
+type Record = [u8; record_size]
+
+// A record is a season and an award, ORed together. Each has zeros in the other's columns.
+const seasons = List.filled_by(season_count, i => columns(0, "{first_season + i} "))
+
+const awards = trophies.flat_map(trophy => winners.map(winner => {
+  columns(season_width, "{trophy.pad_end(trophy_width)}{winner.pad_end(winner_width)}\n")
+}))
+
+fn columns(from: Size, text: Str) -> Record {
+  var record = [u8(0); record_size]
+  record[from..from + text.size].copy_from(text)
+  record
+}
+
+// A page has a record for each season. A volume has a random stream of its own, so that the ledger
+// can be opened anywhere. It draws a number for each season, with a byte to pick each page's award.
+const pages_per_volume = 8
+const page_size = season_count * record_size
+
+// An endless run of records, which are the same on every run.
+pub type Ledger { open_volume: Int?, picks: [[u8; pages_per_volume]; season_count] }
+
+pub fn Ledger.new() -> Ledger {
+  Ledger { open_volume: none, picks: [[0; pages_per_volume]; season_count] }
+}
+
+pub Ledger is Source {
+  fn fill(edit self, at: Size, edit out: [u8]) { fill_records(edit self, at, edit out) }
+  fn matches(edit self, at: Size, bytes: [u8]) -> Bool { are_records(edit self, at, bytes) }
+}
+
+// Returns this many bytes from the start of the ledger. The last record may be cut short.
 pub fn ledger(size: Size) -> List<u8> {
-  seasons = List.filled_by(season_count, i => "{first_season + i} ")
-  var awards = List<Text>()
-  for trophy in trophies {
-    for winner in winners {
-      awards.push("{trophy.pad_end(trophy_width)}{winner.pad_end(winner_width)}\n")
+  var bytes = List.filled(size, u8(0)), records = Ledger()
+  records.fill(0, edit bytes)
+  bytes
+}
+
+simd fn fill_records(edit records: Ledger, at: Size, edit out: [u8]) {
+  records.for_each(at, out.size, (offset, record) => {
+    out[offset..offset + record.size].copy_from(record)
+  })
+}
+
+simd fn are_records(edit records: Ledger, at: Size, bytes: [u8]) -> Bool {
+  var differences = [u8(0); record_size]
+  records.for_each(at, bytes.size, (offset, record) => {
+    found = bytes[offset..offset + record.size]
+    for i in 0..record.size { differences[i] |= found[i] ^ record[i] }
+  })
+
+  differences == [0; record_size]
+}
+
+// Visits each record in a stretch of the ledger, with its offset in that stretch. Those at the ends
+// may be cut short.
+inline fn Ledger.for_each(edit self, at: Size, size: Size, visit: fn(Int, [u8])) {
+  var done = 0
+  while done < size {
+    page = @turn_to((at + done) / page_size)
+    first = (at + done) % page_size / record_size
+    column = (at + done) % record_size
+    whole = min(season_count - first, (size - done) / record_size)
+    if column == 0 and whole > 0 {
+      for i in 0..whole { visit(done + i * record_size, @record(page, first + i)) }
+      done += whole * record_size
+    } else {
+      record = @record(page, first)
+      piece = record[column..].first_items(size - done)
+      visit(done, piece)
+      done += piece.size
     }
   }
+}
 
-  var rng = random.new(first_season), bytes = List<u8>()
-  bytes.reserve(size + record_size)
-  for number in 0..size.ceil_div(record_size) {
-    bytes.extend(seasons[number % season_count])
-    bytes.extend(awards[rng.below(awards.size)])
+// Opens the volume that has this page of the ledger, and returns the page's number there.
+inline fn Ledger.turn_to(edit self, page: Size) -> Int {
+  volume = page / pages_per_volume
+  if @open_volume != volume {
+    var rng = random.stream(first_season, volume)
+    for edit picks in @picks { picks = rng.next().be_bytes() }
+    @open_volume = volume
   }
 
-  bytes.truncate(size)
-  bytes
+  page % pages_per_volume
+}
+
+inline fn Ledger.record(self, page: Int, season: Int) -> Record {
+  var record = awards[@picks[season][page]]
+  for i in 0..record_size { record[i] |= seasons[season][i] }
+  record
 }
