@@ -1,6 +1,7 @@
 // The simulated disks, and the XOR code that's stored on them.
 import ./layout
 import ./league { League, Round, Team }
+import ./tally { Tally, xor_into }
 import ./zigzag { Step }
 
 // Every step is run on this much of its blocks before any moves on. Each data block is read by both
@@ -105,18 +106,15 @@ pub fn DiskArray.block(self, team: Team, round: Round) -> [u8]? {
 // Works out all of the parity afresh. It goes disk by disk, where `run` goes team by team, so that
 // one mistake is unlikely to fool both.
 pub fn DiskArray.parity_agrees(self) -> Bool {
-  var fresh = List.filled(@league.member_count(), List.filled(@block_size, u8(0)))
-  for round in 0..@league.round_count() {
-    for slot in layout.first_data_slot(@league, round)..layout.slots_per_disk(@league) {
-      team = layout.team_in(@league, round, slot)
-      xor_into(edit fresh[team], @slot_bytes(round, slot))
-      xor_into(edit fresh[@league.opponent(team, round)], @slot_bytes(round, slot))
-    }
+  var tally = Tally(@league, @block_size)
+  for round, disk in @disks {
+    tally.add_disk(round, disk.bytes[layout.first_data_slot(@league, round) * @block_size..])
   }
 
-  for team, parity in fresh {
+  fresh = tally.into_sums()
+  for team in 0..@league.member_count() {
     stored = @block(team, @league.parity_round(team)) else return false
-    if stored != parity { return false }
+    if stored != fresh.chunk(team, @block_size) { return false }
   }
 
   true
@@ -155,10 +153,4 @@ fn DiskArray.run(edit self, steps: [Step]) {
 
 fn DiskArray.offset_of(self, team: Team, round: Round) -> Int {
   layout.slot_of(@league, team, round) * @block_size
-}
-
-simd fn xor_into(edit total: [u8], bytes: [u8]) {
-  require total.size == bytes.size
-
-  for i in 0..total.size { total[i] ^= bytes[i] }
 }

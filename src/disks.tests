@@ -1,5 +1,4 @@
-import random
-import ./helpers { league_of, small_primes }
+import ./helpers { league_of, noise, small_primes }
 
 // The disks as the spec describes them, a byte at a time, using none of the program's code.
 fn plain_disks(prime: Int, contents: [u8]) -> List<List<u8>> {
@@ -30,11 +29,6 @@ fn plain_disks(prime: Int, contents: [u8]) -> List<List<u8>> {
 }
 
 fn DiskArray.images(self) -> List<List<u8>> { @disks.map(disk => disk.bytes) }
-
-fn noise(size: Size) -> List<u8> {
-  var rng = random.new(size)
-  rng.bytes(size)
-}
 
 test "five disks, worked by hand" {
   // The matches are 2-3, 0-2, 1-3, 0-1, 0-3 and 1-2.

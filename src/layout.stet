@@ -40,6 +40,45 @@ pub fn team_in(league: League, round: Round, slot: Int) -> Team {
   min(team, league.opponent(team, round))
 }
 
+// Neighboring data slots. In each one, the first team is one higher and the other is one lower.
+pub data Stretch { rising: Int, falling: Int, count: Size }
+
+// A disk's data slots, in order. They make two stretches, since the second guest's match comes just
+// where the teams' numbers wrap around the circle.
+pub fn stretches(league: League, round: Round) -> [Stretch; 2] {
+  require round < league.round_count()
+  tested claim first_data_slot(league, round) + result[0].count + result[1].count
+    == slots_per_disk(league)
+  tested claim is_stretch_at(league, round, first_data_slot(league, round), result[0])
+  tested claim is_stretch_at(
+    league,
+    round,
+    first_data_slot(league, round) + result[0].count,
+    result[1],
+  )
+
+  gap = distance(league, league.second_guest(), round)
+  (rising, falling) = (round + gap + 1, round - gap - 1)
+  [
+    Stretch { rising: round + 1, falling: round - 1, count: gap - first_data_slot(league, round) },
+    Stretch {
+      rising: if rising < league.prime { rising } else { rising - league.prime },
+      falling: if falling >= 0 { falling } else { falling + league.prime },
+      count: slots_per_disk(league) - gap,
+    },
+  ]
+}
+
+// Each of the stretch's pairs is two members who meet in this round, and it's in their slot.
+pub spec fn is_stretch_at(league: League, round: Round, slot: Int, stretch: Stretch) -> Bool {
+  round < league.round_count() and every i in 0..stretch.count {
+    0 <= stretch.rising + i < league.member_count()
+      and 0 <= stretch.falling - i < league.member_count()
+      and league.opponent(stretch.rising + i, round) == stretch.falling - i
+      and slot_of(league, stretch.rising + i, round) == slot + i
+  }
+}
+
 // The shorter way around the circle.
 fn distance(league: League, team: Team, round: Round) -> Int {
   gap = (team - round).abs()

@@ -1,0 +1,51 @@
+// Works out the XOR of each member's data blocks, in one pass over the disks.
+import ./layout
+import ./league { League, Round }
+
+// A member's sum is kept in two parts, and `falling` lists the members backward. So a stretch of a
+// disk lines up with a stretch of each list, and is XORed as a whole, however small its blocks are.
+pub type Tally { league: League, width: Size, rising: List<u8>, falling: List<u8> }
+
+// Each block has `width` bytes.
+pub fn Tally.new(league: League, width: Size) -> Tally {
+  size = league.member_count() * width
+  Tally { league, width, rising: List.filled(size, 0), falling: List.filled(size, 0) }
+}
+
+// Takes all of a disk's data blocks, without its parity.
+pub simd fn Tally.add_disk(edit self, round: Round, blocks: [u8]) {
+  var rest = blocks
+  for stretch in layout.stretches(@league, round) {
+    if stretch.count == 0 { continue }
+    size = stretch.count * @width
+    up = stretch.rising * @width
+    down = (@league.member_count() - 1 - stretch.falling) * @width
+    xor_into_both(edit @rising[up..up + size], edit @falling[down..down + size], rest[..size])
+    rest = rest[size..]
+  }
+}
+
+// Returns a block for each member, in order.
+pub simd fn Tally.into_sums(take self) -> List<u8> {
+  members = @league.member_count()
+  for team in 0..members {
+    xor_into(edit @rising.chunk(team, @width), @falling.chunk(members - 1 - team, @width))
+  }
+
+  @rising
+}
+
+pub inline fn xor_into(edit total: [u8], bytes: [u8]) {
+  require total.size == bytes.size
+
+  for i in 0..total.size { total[i] ^= bytes[i] }
+}
+
+inline fn xor_into_both(edit first: [u8], edit second: [u8], bytes: [u8]) {
+  require first.size == bytes.size, second.size == bytes.size
+
+  for i, byte in bytes {
+    first[i] ^= byte
+    second[i] ^= byte
+  }
+}
