@@ -1,14 +1,18 @@
-// The simulated disks, and the XOR code that's stored on them.
+// The simulated disks. Their bytes are kept in stripes, which are shared out among the cores.
+import parallel
 import ./layout
 import ./league { League, Round, Team }
-import ./tally { Tally, xor_into }
+import ./stripe { Stripe }
+import ./tally { xor_into }
 import ./zigzag { Step }
 
-// Every step is run on this much of its blocks before any moves on. Each data block is read by both
-// of its teams, and this way the second finds it in the cache.
-const window_size = 8192
+// A stripe's parity takes about this much, so that its tally stays in the nearest cache.
+const stripe_parity_size = 16_384
 
-type Disk { bytes: List<u8>, lost_slots: Set<Int> = Set() }
+// This keeps whole records together, and vectors aligned.
+const width_unit = 32
+
+type Disk { lost_slots: Set<Int> = Set() }
 
 pub data Unrecoverable { lost_disks: List<Round> }
 
@@ -17,37 +21,41 @@ pub type DiskArray {
   pub readonly block_size: Size,
   pub readonly stored_size: Size,
   disks: List<Disk>,
+  stripes: List<Stripe>,
+
+  // Each of these has every stripe's share, in order.
+  data: List<u8>,
+  parity: List<u8>,
 }
 
-// Cuts the contents into equal blocks, which fill the disks in order. Zeros pad the end.
+// Deals the contents into equal blocks, a stripe at a time. Zeros pad the end.
 pub fn DiskArray.new(league: League, contents: [u8]) -> DiskArray {
   block_size = max(contents.size.ceil_div(layout.data_block_count(league)), 1)
-  disk_size = layout.slots_per_disk(league) * block_size
-  var disks = List<Disk>(), rest = contents
-  for round in 0..league.round_count() {
-    var bytes = List.filled(disk_size, u8(0))
-    start = layout.first_data_slot(league, round) * block_size
-    share = rest.first_items(disk_size - start)
-    bytes[start..start + share.size].copy_from(share)
-    rest = rest[share.size..]
-    disks.push(Disk { bytes })
+  width = stripe_width(league)
+  var array = DiskArray {
+    league,
+    block_size,
+    stored_size: contents.size,
+    disks: List.filled(league.round_count(), Disk {}),
+    stripes: List.filled_by(block_size.ceil_div(width), number => Stripe {
+      league,
+      width: min(width, block_size - number * width),
+      start: number * width * layout.data_block_count(league),
+    }),
+    data: List.filled(layout.data_block_count(league) * block_size, 0),
+    parity: List.filled(league.member_count() * block_size, 0),
   }
 
-  var array = DiskArray { league, block_size, stored_size: contents.size, disks }
-  array.run(List.filled_by(league.member_count(), team => {
-    Step { team, round: league.parity_round(team) }
-  }))
-
+  array.edit_stripes(
+    (stripe, edit data, edit parity) => stripe.write(edit data, edit parity, contents)
+  )
   array
 }
 
-// Swaps a disk for a blank one, so that nothing is left of what it held.
+// Wipes a disk, so that nothing is left of what it held.
 pub fn DiskArray.smash(edit self, round: Round) {
-  slots = layout.slots_per_disk(@league)
-  @disks[round] = Disk {
-    bytes: List.filled(slots * @block_size, u8(0)),
-    lost_slots: Set.of(List.filled_by(slots, slot => slot)),
-  }
+  @disks[round].lost_slots = Set.of(List.filled_by(layout.slots_per_disk(@league), slot => slot))
+  @edit_stripes((stripe, edit data, edit parity) => stripe.wipe(edit data, edit parity, round))
 }
 
 // The disks that lack any of their blocks, in order.
@@ -57,7 +65,7 @@ pub fn DiskArray.lost_disks(self) -> List<Round> {
 
 // The rounds in which a team lacks its block, in order.
 pub fn DiskArray.lost_by(self, team: Team) -> List<Round> {
-  @all_rounds().filter(round => @league.has_block(team, round) and @block(team, round) is none)
+  @all_rounds().filter(round => @league.has_block(team, round) and @is_lost(team, round))
 }
 
 pub fn DiskArray.plan(self) -> List<Step> {
@@ -69,88 +77,90 @@ pub fn DiskArray.plan(self) -> List<Step> {
 
 // Restores every lost block, or else changes nothing.
 pub fn DiskArray.rebuild(edit self) {
-  claim fails == (old @lost_disks().size > 2)
-  claim if fails { identical(self, old self) }
+  tested claim fails == (old @lost_disks().size > 2)
+  tested claim if fails { identical(self, old self) }
 
-  @run(@plan())
+  plan = @plan()
+  lost = @lost_disks()
+  @edit_stripes(
+    (stripe, edit data, edit parity) => stripe.rebuild(edit data, edit parity, lost, plan)
+  )
+  for step in plan { @mark_restored(step) }
 }
 
-// Restores the one block that a team lacks.
+// Restores the one block that a team lacks, as the XOR of its others.
 pub fn DiskArray.restore(edit self, step: Step) {
   require @lost_by(step.team) == [step.round]
 
-  @run([step])
+  others =
+    @all_rounds().filter(round => round != step.round and @league.has_block(step.team, round))
+  @edit_stripes((stripe, edit data, edit parity) => {
+    var sum = List.filled(stripe.width, u8(0))
+    for round in others {
+      xor_into(edit sum, stripe.block(data, parity, step.team, round))
+    }
+
+    stripe.set_block(edit data, edit parity, step, sum)
+  })
+
+  @mark_restored(step)
 }
 
 // Returns none until all of the disks are whole.
-pub fn DiskArray.read(self) -> List<u8>? {
-  claim (result is none) == (@lost_disks().size > 0)
+pub fn DiskArray.read(self) -> [u8]? {
+  tested claim (result is none) == (@lost_disks().size > 0)
 
-  if not @lost_disks().is_empty() { return none }
-  var contents = List<u8>()
-  contents.reserve(@stored_size)
-  for round, disk in @disks {
-    start = layout.first_data_slot(@league, round) * @block_size
-    contents.extend(disk.bytes[start..].first_items(@stored_size - contents.size))
-  }
-
-  contents
+  if @lost_disks().is_empty() { @data[..@stored_size] } else { none }
 }
 
 // Returns none if the block is lost.
-pub fn DiskArray.block(self, team: Team, round: Round) -> [u8]? {
-  slot = layout.slot_of(@league, team, round)
-  if @disks[round].lost_slots.has(slot) { none } else { @slot_bytes(round, slot) }
+pub fn DiskArray.block(self, team: Team, round: Round) -> List<u8>? {
+  if @is_lost(team, round) { return none }
+  @map_stripes((stripe, data, parity) => copy stripe.block(data, parity, team, round)).flatten()
 }
 
-// Works out all of the parity afresh. It goes disk by disk, where `run` goes team by team, so that
-// one mistake is unlikely to fool both.
+// Works out all of the parity afresh.
 pub fn DiskArray.parity_agrees(self) -> Bool {
-  var tally = Tally(@league, @block_size)
-  for round, disk in @disks {
-    tally.add_disk(round, disk.bytes[layout.first_data_slot(@league, round) * @block_size..])
-  }
-
-  fresh = tally.into_sums()
-  for team in 0..@league.member_count() {
-    stored = @block(team, @league.parity_round(team)) else return false
-    if stored != fresh.chunk(team, @block_size) { return false }
-  }
-
-  true
+  not @map_stripes((stripe, data, parity) => stripe.parity_agrees(data, parity)).has(false)
 }
 
 fn DiskArray.all_rounds(self) -> List<Round> {
   List.filled_by(@league.round_count(), round => Round(round))
 }
 
-fn DiskArray.slot_bytes(self, round: Round, slot: Int) -> [u8] {
-  @disks[round].bytes[slot * @block_size..(slot + 1) * @block_size]
+fn DiskArray.is_lost(self, team: Team, round: Round) -> Bool {
+  @disks[round].lost_slots.has(layout.slot_of(@league, team, round))
 }
 
-// Sets each step's block to the XOR of its team's other blocks.
-fn DiskArray.run(edit self, steps: [Step]) {
-  var window = [u8(0); window_size]
-  for from in 0..@block_size by window_size {
-    size = min(window_size, @block_size - from)
-    for step in steps {
-      window[..size].fill(0)
-      for round in 0..@league.round_count() {
-        if round == step.round or not @league.has_block(step.team, round) { continue }
-        at = @offset_of(step.team, round) + from
-        xor_into(edit window[..size], @disks[round].bytes[at..at + size])
-      }
-
-      at = @offset_of(step.team, step.round) + from
-      @disks[step.round].bytes[at..at + size].copy_from(window[..size])
-    }
-  }
-
-  for step in steps {
-    _ = @disks[step.round].lost_slots.swap_remove(layout.slot_of(@league, step.team, step.round))
-  }
+fn DiskArray.mark_restored(edit self, step: Step) {
+  _ = @disks[step.round].lost_slots.swap_remove(layout.slot_of(@league, step.team, step.round))
 }
 
-fn DiskArray.offset_of(self, team: Team, round: Round) -> Int {
-  layout.slot_of(@league, team, round) * @block_size
+// How much of each block a stripe has. The last may have less.
+fn stripe_width(league: League) -> Size {
+  (stripe_parity_size / league.member_count() + 1).round_up(width_unit)
+}
+
+// How much data and parity a stripe of that width has.
+fn stripe_sizes(league: League) -> (Size, Size) {
+  width = stripe_width(league)
+  (layout.data_block_count(league) * width, league.member_count() * width)
+}
+
+// Calls `f` with each stripe, its data and its parity, on all cores.
+inline fn DiskArray.edit_stripes(edit self, f: pure fn(Stripe, edit [u8], edit [u8])) {
+  (data_size, parity_size) = stripe_sizes(@league)
+  stripes = @stripes[..]
+  edit data = @data[..]
+  edit parity = @parity[..]
+  parallel.each_index(stripes.size, k => {
+    f(stripes[k], edit data.chunk_up_to(k, data_size), edit parity.chunk_up_to(k, parity_size))
+  })
+}
+
+inline fn DiskArray.map_stripes<T>(self, f: pure fn(Stripe, [u8], [u8]) -> T) -> List<T> {
+  (data_size, parity_size) = stripe_sizes(@league)
+  parallel.filled_by(@stripes.size, k => {
+    f(@stripes[k], @data.chunk_up_to(k, data_size), @parity.chunk_up_to(k, parity_size))
+  })
 }

@@ -1,7 +1,7 @@
 import ./helpers { league_of, noise, small_primes }
 
 // The disks as the spec describes them, a byte at a time, using none of the program's code.
-fn plain_disks(prime: Int, contents: [u8]) -> List<List<u8>> {
+fn plain_stripe(prime: Int, contents: [u8]) -> List<List<u8>> {
   second_guest = prime - 1
   block_size = max(contents.size.ceil_div((prime - 1) * (prime - 2) / 2), 1)
   var parity = List.filled(prime, List.filled(block_size, u8(0)))
@@ -28,13 +28,42 @@ fn plain_disks(prime: Int, contents: [u8]) -> List<List<u8>> {
   List.filled_by(prime, r => if r == second_guest { copy disks[r] } else { parity[r] + disks[r] })
 }
 
-fn DiskArray.images(self) -> List<List<u8>> { @disks.map(disk => disk.bytes) }
+// Each stripe is written as an array of its own would be.
+fn plain_disks(prime: Int, contents: [u8]) -> List<List<List<u8>>> {
+  if contents.is_empty() { return [plain_stripe(prime, contents)] }
+  size = (prime - 1) * (prime - 2) / 2 * stripe_width(league_of(prime))
+  contents.chunks(size).map(share => plain_stripe(prime, share))
+}
+
+// Where a disk's bytes are in a stripe's parity and in its data.
+fn spans(stripe: Stripe, round: Int) -> ((Int, Int), (Int, Int)) {
+  (prime, width) = (stripe.league.prime, stripe.width)
+  row = (prime - 3) / 2 * width
+  if round == prime - 1 { return ((0, 0), (round * row, prime * row + width)) }
+  ((round * width, (round + 1) * width), (round * row, (round + 1) * row))
+}
+
+// What each disk holds of each stripe, whether or not it's lost.
+fn DiskArray.images(self) -> List<List<List<u8>>> {
+  @map_stripes((stripe, data, parity) => List.filled_by(stripe.league.prime, round => {
+    (in_parity, in_data) = spans(stripe, round)
+    concat([parity[in_parity.0..in_parity.1], data[in_data.0..in_data.1]])
+  }))
+}
+
+// Replaces a disk's bytes, in an array of one stripe.
+fn DiskArray.overwrite(edit self, round: Int, image: [u8]) {
+  (in_parity, in_data) = spans(@stripes[0], round)
+  split = in_parity.1 - in_parity.0
+  @parity[in_parity.0..in_parity.1].copy_from(image[..split])
+  @data[in_data.0..in_data.1].copy_from(image[split..])
+}
 
 test "five disks, worked by hand" {
   // The matches are 2-3, 0-2, 1-3, 0-1, 0-3 and 1-2.
   array = DiskArray(league_of(5), [1, 2, 4, 8, 16, 32])
   expect array.images()
-    == [[2 + 8 + 16, 1], [4 + 8 + 32, 2], [1 + 2 + 32, 4], [1 + 4 + 16, 8], [16, 32]]
+    == [[[2 + 8 + 16, 1], [4 + 8 + 32, 2], [1 + 2 + 32, 4], [1 + 4 + 16, 8], [16, 32]]]
 }
 
 test "writing matches the plain version, and reads back" (contents: List<u8>) {
@@ -45,21 +74,28 @@ test "writing matches the plain version, and reads back" (contents: List<u8>) {
   expect array.parity_agrees()
 }
 
-test "blocks that end around the edge of a window" {
-  contents = noise(6 * each(window_size - 1, window_size, 2 * window_size + 1) - each(0, 5))
-  var array = DiskArray(league_of(5), contents)
-  expect array.images() == plain_disks(5, contents)
+test "blocks that end around the edge of a stripe" {
+  league = league_of(each(5, 7))
+  width = stripe_width(league)
+  block_size = each(width - 1, width, 2 * width + 1)
+  contents = noise(layout.data_block_count(league) * block_size - each(0, 5))
+  expected = plain_disks(league.prime, contents)
+  var array = DiskArray(league, contents)
+  expect array.images() == expected
   expect array.read() == contents
 
   array.smash(1)
   array.smash(3)
   array.rebuild()
-  expect array.images() == plain_disks(5, contents)
+  expect array.images() == expected
 }
 
 test "the parity check notices a flipped bit anywhere" {
   var array = DiskArray(league_of(7), noise(30))
-  array.disks[each(0..7)].bytes[each(0..6)] ^= 0x10
+  round = each(0..7)
+  var image = copy array.images()[0][round]
+  image[each(0..6)] ^= 0x10
+  array.overwrite(round, image)
   expect not array.parity_agrees()
 }
 
@@ -92,7 +128,7 @@ test "any two disks come back, whatever they hold" (contents: List<u8>) {
 test "nothing is left of a smashed disk" {
   var array = DiskArray(league_of(5), noise(12))
   array.smash(2)
-  expect array.images()[2] == [0, 0, 0, 0]
+  expect array.images()[0][2] == [0, 0, 0, 0]
   expect array.block(2, 2) is none and array.block(1, 2) is none and array.block(3, 2) is none
 }
 
@@ -101,7 +137,7 @@ test "a rescue never reads a block that's still lost" {
   var array = DiskArray(league_of(7), contents)
   for round in [each(0..7), each(0..7)] {
     array.smash(round)
-    array.disks[round].bytes = noise(9)
+    array.overwrite(round, noise(9))
   }
 
   array.rebuild()

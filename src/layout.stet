@@ -40,6 +40,17 @@ pub fn team_in(league: League, round: Round, slot: Int) -> Team {
   min(team, league.opponent(team, round))
 }
 
+// How many data blocks the first few disks hold.
+pub fn data_blocks_before(league: League, disks: Int) -> Int {
+  if disks == league.round_count() { return data_block_count(league) }
+  disks * (slots_per_disk(league) - 1)
+}
+
+// Data blocks are numbered disk by disk, and then slot by slot.
+pub fn data_block_number(league: League, team: Team, round: Round) -> Int {
+  data_blocks_before(league, round) + slot_of(league, team, round) - first_data_slot(league, round)
+}
+
 // Neighboring data slots. In each one, the first team is one higher and the other is one lower.
 pub data Stretch { rising: Int, falling: Int, count: Size }
 
