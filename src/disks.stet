@@ -2,7 +2,8 @@
 import parallel
 import ./layout
 import ./league { League, Round, Team }
-import ./stripe { Stripe }
+import ./source { Source }
+import ./stripe { Audit, Stripe }
 import ./tally { xor_into }
 import ./zigzag { Step }
 
@@ -21,7 +22,6 @@ pub type DiskArray {
   pub readonly block_size: Size,
   pub readonly stored_size: Size,
   disks: List<Disk>,
-  stripes: List<Stripe>,
 
   // Each of these has every stripe's share, in order.
   data: List<u8>,
@@ -29,19 +29,13 @@ pub type DiskArray {
 }
 
 // Deals the contents into equal blocks, a stripe at a time. Zeros pad the end.
-pub fn DiskArray.new(league: League, contents: [u8]) -> DiskArray {
-  block_size = max(contents.size.ceil_div(layout.data_block_count(league)), 1)
-  width = stripe_width(league)
+pub fn DiskArray.new<S: Source + Copy>(league: League, contents: S) -> DiskArray {
+  block_size = max(contents.size().ceil_div(layout.data_block_count(league)), 1)
   var array = DiskArray {
     league,
     block_size,
-    stored_size: contents.size,
+    stored_size: contents.size(),
     disks: List.filled(league.round_count(), Disk {}),
-    stripes: List.filled_by(block_size.ceil_div(width), number => Stripe {
-      league,
-      width: min(width, block_size - number * width),
-      start: number * width * layout.data_block_count(league),
-    }),
     data: List.filled(layout.data_block_count(league) * block_size, 0),
     parity: List.filled(league.member_count() * block_size, 0),
   }
@@ -106,22 +100,22 @@ pub fn DiskArray.restore(edit self, step: Step) {
   @mark_restored(step)
 }
 
-// Returns none until all of the disks are whole.
-pub fn DiskArray.read(self) -> [u8]? {
+// Checks the disks against what was written to them. Returns none until all of them are whole.
+pub fn DiskArray.audit<S: Source + Copy>(self, original: S) -> Audit? {
   tested claim (result is none) == (@lost_disks().size > 0)
 
-  if @lost_disks().is_empty() { @data[..@stored_size] } else { none }
+  if not @lost_disks().is_empty() { return none }
+  audits = @map_stripes((stripe, data, parity) => stripe.audit(data, parity, original))
+  Audit {
+    is_as_written: original.size() == @stored_size and audits.all(audit => audit.is_as_written),
+    parity_agrees: audits.all(audit => audit.parity_agrees),
+  }
 }
 
 // Returns none if the block is lost.
 pub fn DiskArray.block(self, team: Team, round: Round) -> List<u8>? {
   if @is_lost(team, round) { return none }
   @map_stripes((stripe, data, parity) => copy stripe.block(data, parity, team, round)).flatten()
-}
-
-// Works out all of the parity afresh.
-pub fn DiskArray.parity_agrees(self) -> Bool {
-  not @map_stripes((stripe, data, parity) => stripe.parity_agrees(data, parity)).has(false)
 }
 
 fn DiskArray.all_rounds(self) -> List<Round> {
@@ -147,20 +141,33 @@ fn stripe_sizes(league: League) -> (Size, Size) {
   (layout.data_block_count(league) * width, league.member_count() * width)
 }
 
+fn DiskArray.stripe_count(self) -> Int { @block_size.ceil_div(stripe_width(@league)) }
+
+fn stripe_at(league: League, block_size: Size, number: Int) -> Stripe {
+  width = stripe_width(league)
+  Stripe {
+    league,
+    width: min(width, block_size - number * width),
+    start: number * width * layout.data_block_count(league),
+  }
+}
+
 // Calls `f` with each stripe, its data and its parity, on all cores.
 inline fn DiskArray.edit_stripes(edit self, f: pure fn(Stripe, edit [u8], edit [u8])) {
   (data_size, parity_size) = stripe_sizes(@league)
-  stripes = @stripes[..]
+  (league, block_size, count) = (@league, @block_size, @stripe_count())
   edit data = @data[..]
   edit parity = @parity[..]
-  parallel.each_index(stripes.size, k => {
-    f(stripes[k], edit data.chunk_up_to(k, data_size), edit parity.chunk_up_to(k, parity_size))
+  parallel.each_index(count, k => {
+    stripe = stripe_at(league, block_size, k)
+    f(stripe, edit data.chunk_up_to(k, data_size), edit parity.chunk_up_to(k, parity_size))
   })
 }
 
 inline fn DiskArray.map_stripes<T>(self, f: pure fn(Stripe, [u8], [u8]) -> T) -> List<T> {
   (data_size, parity_size) = stripe_sizes(@league)
-  parallel.filled_by(@stripes.size, k => {
-    f(@stripes[k], @data.chunk_up_to(k, data_size), @parity.chunk_up_to(k, parity_size))
+  parallel.filled_by(@stripe_count(), k => {
+    stripe = stripe_at(@league, @block_size, k)
+    f(stripe, @data.chunk_up_to(k, data_size), @parity.chunk_up_to(k, parity_size))
   })
 }

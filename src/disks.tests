@@ -1,4 +1,6 @@
-import ./helpers { league_of, noise, small_primes }
+import ./helpers { Given, league_of, noise, small_primes }
+
+const sound = Audit { is_as_written: true, parity_agrees: true }
 
 // The disks as the spec describes them, a byte at a time, using none of the program's code.
 fn plain_stripe(prime: Int, contents: [u8]) -> List<List<u8>> {
@@ -53,7 +55,7 @@ fn DiskArray.images(self) -> List<List<List<u8>>> {
 
 // Replaces a disk's bytes, in an array of one stripe.
 fn DiskArray.overwrite(edit self, round: Int, image: [u8]) {
-  (in_parity, in_data) = spans(@stripes[0], round)
+  (in_parity, in_data) = spans(stripe_at(@league, @block_size, 0), round)
   split = in_parity.1 - in_parity.0
   @parity[in_parity.0..in_parity.1].copy_from(image[..split])
   @data[in_data.0..in_data.1].copy_from(image[split..])
@@ -61,17 +63,16 @@ fn DiskArray.overwrite(edit self, round: Int, image: [u8]) {
 
 test "five disks, worked by hand" {
   // The matches are 2-3, 0-2, 1-3, 0-1, 0-3 and 1-2.
-  array = DiskArray(league_of(5), [1, 2, 4, 8, 16, 32])
+  array = DiskArray(league_of(5), Given([1, 2, 4, 8, 16, 32]))
   expect array.images()
     == [[[2 + 8 + 16, 1], [4 + 8 + 32, 2], [1 + 2 + 32, 4], [1 + 4 + 16, 8], [16, 32]]]
 }
 
 test "writing matches the plain version, and reads back" (contents: List<u8>) {
   prime = each(small_primes)
-  array = DiskArray(league_of(prime), contents)
+  array = DiskArray(league_of(prime), Given(contents))
   expect array.images() == plain_disks(prime, contents)
-  expect array.read() == contents
-  expect array.parity_agrees()
+  expect array.audit(Given(contents)) == sound
 }
 
 test "blocks that end around the edge of a stripe" {
@@ -80,9 +81,9 @@ test "blocks that end around the edge of a stripe" {
   block_size = each(width - 1, width, 2 * width + 1)
   contents = noise(layout.data_block_count(league) * block_size - each(0, 5))
   expected = plain_disks(league.prime, contents)
-  var array = DiskArray(league, contents)
+  var array = DiskArray(league, Given(contents))
   expect array.images() == expected
-  expect array.read() == contents
+  expect array.audit(Given(contents)) == sound
 
   array.smash(1)
   array.smash(3)
@@ -90,28 +91,54 @@ test "blocks that end around the edge of a stripe" {
   expect array.images() == expected
 }
 
-test "the parity check notices a flipped bit anywhere" {
-  var array = DiskArray(league_of(7), noise(30))
+test "the audit notices a flipped bit anywhere" {
+  var array = DiskArray(league_of(7), Given(noise(30)))
   round = each(0..7)
   var image = copy array.images()[0][round]
-  image[each(0..6)] ^= 0x10
+  at = each(0..6)
+  image[at] ^= 0x10
   array.overwrite(round, image)
-  expect not array.parity_agrees()
+  is_in_parity = round < 6 and at < 2
+  expect array.audit(Given(noise(30)))
+    == Audit { is_as_written: is_in_parity, parity_agrees: false }
+}
+
+test "the audit covers both ends of every stripe" {
+  league = league_of(5)
+  (data_size, parity_size) = stripe_sizes(league)
+  contents = noise(2 * data_size + 6)
+  var array = DiskArray(league, Given(contents))
+  is_in_parity = each(false, true)
+  number = each(0..3)
+  edit share = if is_in_parity {
+    array.parity.chunk_up_to(number, parity_size)
+  } else {
+    array.data.chunk_up_to(number, data_size)
+  }
+
+  at = each(0, share.size - 1)
+  share[at] ^= 1
+  expect array.audit(Given(contents)) == Audit { is_as_written: is_in_parity, parity_agrees: false }
+}
+
+test "the audit notices an original of another size" {
+  array = DiskArray(league_of(5), Given([1, 2, 0]))
+  original = concat([[u8(1), 2], List.filled(each(0, 2, 9), u8(0))])
+  expect array.audit(Given(original)) == Audit { is_as_written: false, parity_agrees: true }
 }
 
 // The two disks may be the same one, which covers a single loss.
 fn check_every_loss(prime: Int, contents: [u8]) {
   expected = plain_disks(prime, contents)
-  var array = DiskArray(league_of(prime), contents)
+  var array = DiskArray(league_of(prime), Given(contents))
   for first in 0..prime {
     for second in first..prime {
       array.smash(first)
       array.smash(second)
-      expect array.read() is none
+      expect array.audit(Given(contents)) is none
       array.rebuild()
       expect array.images() == expected
-      expect array.read() == contents
-      expect array.parity_agrees()
+      expect array.audit(Given(contents)) == sound
     }
   }
 }
@@ -126,7 +153,7 @@ test "any two disks come back, whatever they hold" (contents: List<u8>) {
 }
 
 test "nothing is left of a smashed disk" {
-  var array = DiskArray(league_of(5), noise(12))
+  var array = DiskArray(league_of(5), Given(noise(12)))
   array.smash(2)
   expect array.images()[0][2] == [0, 0, 0, 0]
   expect array.block(2, 2) is none and array.block(1, 2) is none and array.block(3, 2) is none
@@ -134,7 +161,7 @@ test "nothing is left of a smashed disk" {
 
 test "a rescue never reads a block that's still lost" {
   contents = noise(45)
-  var array = DiskArray(league_of(7), contents)
+  var array = DiskArray(league_of(7), Given(contents))
   for round in [each(0..7), each(0..7)] {
     array.smash(round)
     array.overwrite(round, noise(9))
@@ -146,24 +173,25 @@ test "a rescue never reads a block that's still lost" {
 
 test "the plan can be followed a block at a time" {
   contents = noise(45)
-  var array = DiskArray(league_of(7), contents)
+  var array = DiskArray(league_of(7), Given(contents))
   array.smash(each(0..7))
   array.smash(each(0..7))
   for step in array.plan() {
-    expect array.read() is none
+    expect array.audit(Given(contents)) is none
     array.restore(step)
   }
 
   expect array.images() == plain_disks(7, contents)
-  expect array.read() == contents
+  expect array.audit(Given(contents)) == sound
 }
 
 test "any third loss is unrecoverable" {
   prime = each(3, 5, 7)
   lost = Set.of([Round(each(0..prime)), each(0..prime), each(0..prime)]).keys()
   if lost.size < 3 { return }
-  var array = DiskArray(league_of(prime), noise(45))
+  contents = noise(45)
+  var array = DiskArray(league_of(prime), Given(contents))
   for round in lost { array.smash(round) }
   expect array.rebuild() fails Unrecoverable { lost_disks: lost.sorted() }
-  expect array.read() is none
+  expect array.audit(Given(contents)) is none
 }

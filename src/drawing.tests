@@ -1,4 +1,4 @@
-import ./helpers { league_of }
+import ./helpers { bytes_of, league_of }
 import ./records
 
 fn plain(lines: [Line]) -> Text {
@@ -27,7 +27,7 @@ test "the fixtures show which blocks are lost" {
 test "the ledger has a gap for each lost record" {
   var array = example(5)
   array.smash(1)
-  written = records.ledger(6 * records.record_size).into_text() else panic("not text")
+  written = bytes_of(records.ledger(6 * records.record_size)).into_text() else panic("not text")
   drawn = plain(ledger(array, []))
   for i, record in written.lines() { expect drawn.contains(record.trim_end()) == (i != 1) }
   expect drawn.contains("A-C {"░".repeat(31)}")

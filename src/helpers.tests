@@ -1,5 +1,6 @@
 import random
 import ./league { League }
+import ./source { Source }
 
 pub const small_primes = [3, 5, 7, 11, 13]
 
@@ -8,4 +9,27 @@ pub fn league_of(prime: Int) -> League { League.of(prime) else panic("not an odd
 pub fn noise(size: Size) -> List<u8> {
   var rng = random.new(size)
   rng.bytes(size)
+}
+
+// Any bytes, as the contents of an array.
+pub data Given { bytes: [u8] }
+
+pub fn Given.new(bytes: [u8]) -> Given { Given { bytes } }
+
+pub Given is Source {
+  fn size(self) -> Size { @bytes.size }
+
+  fn fill(edit self, at: Size, edit out: [u8]) {
+    if not out.is_empty() { out.copy_from(@bytes[at..at + out.size]) }
+  }
+
+  fn matches(edit self, at: Size, bytes: [u8]) -> Bool {
+    bytes.is_empty() or bytes == @bytes[at..at + bytes.size]
+  }
+}
+
+pub fn bytes_of<S: Source>(take contents: S) -> List<u8> {
+  var bytes = List.filled(contents.size(), u8(0))
+  contents.fill(0, edit bytes)
+  bytes
 }

@@ -1,6 +1,7 @@
 // How a rescue ended. Success is never taken on trust: the disks are compared with what was
 // written.
 import ./disks { DiskArray }
+import ./records { Ledger }
 
 pub table Outcome | exit_code: u8 {
   rescued         | 0
@@ -8,9 +9,9 @@ pub table Outcome | exit_code: u8 {
 }
 
 // The original is only used here, after the rescue is over.
-pub fn verify(array: DiskArray, original: [u8]) -> Text {
-  contents = array.read() else panic("the rescue left a block out")
-  if contents != original { panic("the rescue changed the records") }
-  if not array.parity_agrees() { panic("the rescue left wrong parity") }
-  "All {original.size.with_commas()} bytes are as written, and parity agrees with a fresh count."
+pub fn verify(array: DiskArray, original: Ledger) -> Text {
+  audit = array.audit(original) else panic("the rescue left a block out")
+  if not audit.is_as_written { panic("the rescue changed the records") }
+  if not audit.parity_agrees { panic("the rescue left wrong parity") }
+  "All {original.size().with_commas()} bytes are as written, and parity agrees with a fresh count."
 }

@@ -36,6 +36,6 @@ test "no run of guesses and hints leads to a dead end or a wrong byte" (seed: u6
     }
   }
 
-  expect array.read() == records.ledger(500)
-  expect array.parity_agrees()
+  audit = array.audit(records.ledger(500)) else panic("a block is still lost")
+  expect audit.is_as_written and audit.parity_agrees
 }

@@ -42,23 +42,17 @@ fn columns(from: Size, text: Str) -> Record {
 const pages_per_volume = 8
 const page_size = season_count * record_size
 
-// An endless run of records, which are the same on every run.
-pub type Ledger { open_volume: Int?, picks: [[u8; pages_per_volume]; season_count] }
+pub type Ledger { size: Size, open_volume: Int?, picks: [[u8; pages_per_volume]; season_count] }
 
-pub fn Ledger.new() -> Ledger {
-  Ledger { open_volume: none, picks: [[0; pages_per_volume]; season_count] }
+// This many bytes of records, which are the same on every run. The last may be cut short.
+pub fn ledger(size: Size) -> Ledger {
+  Ledger { size, open_volume: none, picks: [[0; pages_per_volume]; season_count] }
 }
 
 pub Ledger is Source {
+  fn size(self) -> Size { @size }
   fn fill(edit self, at: Size, edit out: [u8]) { fill_records(edit self, at, edit out) }
   fn matches(edit self, at: Size, bytes: [u8]) -> Bool { are_records(edit self, at, bytes) }
-}
-
-// Returns this many bytes from the start of the ledger. The last record may be cut short.
-pub fn ledger(size: Size) -> List<u8> {
-  var bytes = List.filled(size, u8(0)), records = Ledger()
-  records.fill(0, edit bytes)
-  bytes
 }
 
 simd fn fill_records(edit records: Ledger, at: Size, edit out: [u8]) {

@@ -1,10 +1,12 @@
+import ./helpers { bytes_of }
+
 test "every name fits its column" {
   expect trophies.all(trophy => trophy.size < trophy_width)
   expect winners.all(winner => winner.size <= winner_width)
 }
 
 test "each record is a line with a season, a trophy and a winner" {
-  text = ledger(100 * record_size).into_text() else panic("not text")
+  text = bytes_of(ledger(100 * record_size)).into_text() else panic("not text")
   expect text.lines().size == 100
   for number, line in text.lines() {
     expect line[..4].to_int() == 1971 + number % 56
@@ -13,7 +15,7 @@ test "each record is a line with a season, a trophy and a winner" {
 }
 
 test "a shorter ledger is the start of a longer one" (size: u8) {
-  expect ledger(size) == ledger(300)[..size]
+  expect bytes_of(ledger(size)) == bytes_of(ledger(300))[..size]
 }
 
 test "a byte can pick any award" { expect awards.size == 256 }
@@ -37,7 +39,7 @@ fn plain_stretch(at: Size, size: Size) -> List<u8> {
 test "the first page, which has all that a story shows, is drawn a record at a time" {
   var rng = random.new(1971), page = ""
   for number in 0..56 { page.add(plain_record(number, rng.below(256))) }
-  expect ledger(page_size) == page.bytes
+  expect bytes_of(ledger(page_size)) == page.bytes
 }
 
 fn check_stretch(edit records: Ledger, at: Size, size: Size) {
@@ -48,19 +50,19 @@ fn check_stretch(edit records: Ledger, at: Size, size: Size) {
 }
 
 test "any stretches match the plain version, in any order" (stretches: List<(u32, u8)>) {
-  var records = Ledger()
+  var records = ledger(1 << 40)
   for (at, size) in stretches { check_stretch(edit records, at, size) }
 }
 
 test "stretches that cross pages and volumes" {
-  var records = Ledger()
+  var records = ledger(1 << 40)
   at = each(1, 8, 8_000_000) * page_size + each(-33, -32, -1, 0, 1)
   check_stretch(edit records, at, each(0, 1, 64, 9 * page_size + 5))
 }
 
 test "a flipped bit anywhere in a stretch doesn't match" {
   at = page_size - each(32, 40)
-  var records = Ledger(), bytes = plain_stretch(at, 110)
+  var records = ledger(1 << 40), bytes = plain_stretch(at, 110)
   bytes[each(0..110)] ^= 1
   expect not records.matches(at, bytes)
 }

@@ -4,27 +4,43 @@
 // can work on. Its `data` has each disk's data slots in turn, and its `parity` each member's block.
 import ./layout
 import ./league { League, Round, Team }
+import ./source { Source }
 import ./tally { Tally, xor_into }
 import ./zigzag { Step }
 
 // It has `width` bytes of each block, and its data is the array's contents from `start` on.
 pub data Stripe { league: League, width: Size, start: Size }
 
-pub fn Stripe.write(self, edit data: [u8], edit parity: [u8], contents: [u8]) {
-  share = contents[@start..].first_items(data.size)
-  data[..share.size].copy_from(share)
-  parity.copy_from(@sums(data, []))
+pub data Audit { is_as_written: Bool, parity_agrees: Bool }
+
+// Fills a blank stripe. Each disk's blocks are tallied while they're still in the cache.
+pub fn Stripe.write<S: Source>(self, edit data: [u8], edit parity: [u8], take contents: S) {
+  var tally = Tally(@league, @width)
+  for round in 0..@league.round_count() {
+    (from, to) = @span(round)
+    contents.fill(@start + from, edit data[from..@padding_start(from, to, contents.size())])
+    tally.add_disk(round, data[from..to])
+  }
+
+  parity.copy_from(tally.into_sums())
 }
 
 pub fn Stripe.wipe(self, edit data: [u8], edit parity: [u8], round: Round) {
-  data[@disk_start(round)..@disk_end(round)].fill(0)
+  (from, to) = @span(round)
+  data[from..to].fill(0)
   if @league.is_member(round) { parity.chunk(round, @width).fill(0) }
 }
 
 // Follows a plan for the lost disks, without reading them.
 pub fn Stripe.rebuild(self, edit data: [u8], edit parity: [u8], lost: [Round], plan: [Step]) {
+  var tally = Tally(@league, @width)
+  for round in 0..@league.round_count() {
+    (from, to) = @span(round)
+    if not lost.has(round) { tally.add_disk(round, data[from..to]) }
+  }
+
   // A member's blocks XOR to zero. So the sum of those it has is the sum of those it lacks.
-  var lacking = @sums(data, lost)
+  var lacking = tally.into_sums()
   for team in 0..@league.member_count() {
     if not lost.has(@league.parity_round(team)) {
       xor_into(edit lacking.chunk(team, @width), parity.chunk(team, @width))
@@ -40,7 +56,18 @@ pub fn Stripe.rebuild(self, edit data: [u8], edit parity: [u8], lost: [Round], p
   }
 }
 
-pub fn Stripe.parity_agrees(self, data: [u8], parity: [u8]) -> Bool { @sums(data, []) == parity }
+// Compares every byte with the original, and works out the parity afresh, in one pass.
+pub fn Stripe.audit<S: Source>(self, data: [u8], parity: [u8], take original: S) -> Audit {
+  var tally = Tally(@league, @width), is_as_written = true
+  for round in 0..@league.round_count() {
+    (from, to) = @span(round)
+    tally.add_disk(round, data[from..to])
+    stored = data[from..@padding_start(from, to, original.size())]
+    if not original.matches(@start + from, stored) { is_as_written = false }
+  }
+
+  Audit { is_as_written, parity_agrees: tally.into_sums() == parity }
+}
 
 pub fn Stripe.block(self, data: [u8], parity: [u8], team: Team, round: Round) -> [u8] {
   if round == @league.parity_round(team) { return parity.chunk(team, @width) }
@@ -55,22 +82,14 @@ pub fn Stripe.set_block(self, edit data: [u8], edit parity: [u8], step: Step, by
   }
 }
 
-// The XOR of each member's data blocks, apart from those on the lost disks.
-fn Stripe.sums(self, data: [u8], lost: [Round]) -> List<u8> {
-  var tally = Tally(@league, @width)
-  for round in 0..@league.round_count() {
-    if not lost.has(round) {
-      tally.add_disk(round, data[@disk_start(round)..@disk_end(round)])
-    }
-  }
-
-  tally.into_sums()
+// Where a disk's blocks start and end in the data.
+fn Stripe.span(self, round: Round) -> (Int, Int) {
+  from = layout.data_blocks_before(@league, round)
+  to = layout.data_blocks_before(@league, round + 1)
+  (from * @width, to * @width)
 }
 
-fn Stripe.disk_start(self, round: Round) -> Int {
-  layout.data_blocks_before(@league, round) * @width
-}
-
-fn Stripe.disk_end(self, round: Round) -> Int {
-  layout.data_blocks_before(@league, round + 1) * @width
+// Where the contents give way to padding, within a span of the data.
+fn Stripe.padding_start(self, from: Int, to: Int, contents_size: Size) -> Int {
+  (contents_size - @start).clamp(from, to)
 }
