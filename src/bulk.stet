@@ -1,4 +1,5 @@
 // Times a rescue of many megabytes, without narrating it.
+import cores
 import ./disks { DiskArray }
 import ./layout
 import ./league { League, Round }
@@ -10,6 +11,7 @@ import ./wording
 pub type Megabytes = Int where 1 <= it <= 100_000_000
 
 pub fn run(league: League, megabytes: Megabytes, smashed: [Round]) -> Outcome {
+  cores.use_huge_pages()
   original = records.ledger(megabytes * 1_000_000)
   writing_began = Clock.monotonic()
   var array = DiskArray(league, original)

@@ -3,7 +3,7 @@ import parallel
 import ./layout
 import ./league { League, Round, Team }
 import ./source { Source }
-import ./stripe { Audit, Stripe }
+import ./stripe { Audit, Stripe, block_in }
 import ./tally { xor_into }
 import ./zigzag { Step }
 
@@ -12,6 +12,9 @@ const stripe_parity_size = 16_384
 
 // This keeps whole records together, and vectors aligned.
 const width_unit = 32
+
+// A core takes many stripes at a time, since two that first touch one huge page both clear it.
+const max_batch_size = 12_000_000
 
 type Disk { lost_slots: Set<Int> = Set() }
 
@@ -22,10 +25,7 @@ pub type DiskArray {
   pub readonly block_size: Size,
   pub readonly stored_size: Size,
   disks: List<Disk>,
-
-  // Each of these has every stripe's share, in order.
-  data: List<u8>,
-  parity: List<u8>,
+  bytes: List<u8>,  // Each stripe in turn.
 }
 
 // Deals the contents into equal blocks, a stripe at a time. Zeros pad the end.
@@ -36,20 +36,17 @@ pub fn DiskArray.new<S: Source + Copy>(league: League, contents: S) -> DiskArray
     block_size,
     stored_size: contents.size(),
     disks: List.filled(league.round_count(), Disk {}),
-    data: List.filled(layout.data_block_count(league) * block_size, 0),
-    parity: List.filled(league.member_count() * block_size, 0),
+    bytes: List.filled(layout.block_count(league) * block_size, 0),
   }
 
-  array.edit_stripes(
-    (stripe, edit data, edit parity) => stripe.write(edit data, edit parity, contents)
-  )
+  array.edit_stripes((stripe, edit bytes) => stripe.write(edit bytes, contents))
   array
 }
 
 // Wipes a disk, so that nothing is left of what it held.
 pub fn DiskArray.smash(edit self, round: Round) {
   @disks[round].lost_slots = Set.of(List.filled_by(layout.slots_per_disk(@league), slot => slot))
-  @edit_stripes((stripe, edit data, edit parity) => stripe.wipe(edit data, edit parity, round))
+  @edit_stripes((stripe, edit bytes) => stripe.wipe(edit bytes, round))
 }
 
 // The disks that lack any of their blocks, in order.
@@ -76,9 +73,7 @@ pub fn DiskArray.rebuild(edit self) {
 
   plan = @plan()
   lost = @lost_disks()
-  @edit_stripes(
-    (stripe, edit data, edit parity) => stripe.rebuild(edit data, edit parity, lost, plan)
-  )
+  @edit_stripes((stripe, edit bytes) => stripe.rebuild(edit bytes, lost, plan))
   for step in plan { @mark_restored(step) }
 }
 
@@ -88,13 +83,13 @@ pub fn DiskArray.restore(edit self, step: Step) {
 
   others =
     @all_rounds().filter(round => round != step.round and @league.has_block(step.team, round))
-  @edit_stripes((stripe, edit data, edit parity) => {
+  @edit_stripes((stripe, edit bytes) => {
     var sum = List.filled(stripe.width, u8(0))
     for round in others {
-      xor_into(edit sum, stripe.block(data, parity, step.team, round))
+      xor_into(edit sum, block_in(bytes, stripe, step.team, round))
     }
 
-    stripe.set_block(edit data, edit parity, step, sum)
+    block_in(edit bytes, stripe, step.team, step.round).copy_from(sum)
   })
 
   @mark_restored(step)
@@ -102,12 +97,13 @@ pub fn DiskArray.restore(edit self, step: Step) {
 
 // Checks the disks against what was written to them. Returns none until all of them are whole.
 pub fn DiskArray.audit<S: Source + Copy>(self, original: S) -> Audit? {
+  require original.size() == @stored_size
   tested claim (result is none) == (@lost_disks().size > 0)
 
   if not @lost_disks().is_empty() { return none }
-  audits = @map_stripes((stripe, data, parity) => stripe.audit(data, parity, original))
+  audits = @map_stripes((stripe, bytes) => stripe.audit(bytes, original))
   Audit {
-    is_as_written: original.size() == @stored_size and audits.all(audit => audit.is_as_written),
+    is_as_written: audits.all(audit => audit.is_as_written),
     parity_agrees: audits.all(audit => audit.parity_agrees),
   }
 }
@@ -115,7 +111,7 @@ pub fn DiskArray.audit<S: Source + Copy>(self, original: S) -> Audit? {
 // Returns none if the block is lost.
 pub fn DiskArray.block(self, team: Team, round: Round) -> List<u8>? {
   if @is_lost(team, round) { return none }
-  @map_stripes((stripe, data, parity) => copy stripe.block(data, parity, team, round)).flatten()
+  @map_stripes((stripe, bytes) => copy block_in(bytes, stripe, team, round)).flatten()
 }
 
 fn DiskArray.all_rounds(self) -> List<Round> {
@@ -135,39 +131,34 @@ fn stripe_width(league: League) -> Size {
   (stripe_parity_size / league.member_count() + 1).round_up(width_unit)
 }
 
-// How much data and parity a stripe of that width has.
-fn stripe_sizes(league: League) -> (Size, Size) {
-  width = stripe_width(league)
-  (layout.data_block_count(league) * width, league.member_count() * width)
+fn stripe_size(league: League) -> Size { layout.block_count(league) * stripe_width(league) }
+
+// Describes the stripe that has these bytes of the array.
+fn stripe_at(league: League, offset: Int, size: Size) -> Stripe {
+  blocks = layout.block_count(league)
+  Stripe { league, width: size / blocks, start: offset / blocks * layout.data_block_count(league) }
 }
 
-fn DiskArray.stripe_count(self) -> Int { @block_size.ceil_div(stripe_width(@league)) }
-
-fn stripe_at(league: League, block_size: Size, number: Int) -> Stripe {
-  width = stripe_width(league)
-  Stripe {
-    league,
-    width: min(width, block_size - number * width),
-    start: number * width * layout.data_block_count(league),
-  }
-}
-
-// Calls `f` with each stripe, its data and its parity, on all cores.
-inline fn DiskArray.edit_stripes(edit self, f: pure fn(Stripe, edit [u8], edit [u8])) {
-  (data_size, parity_size) = stripe_sizes(@league)
-  (league, block_size, count) = (@league, @block_size, @stripe_count())
-  edit data = @data[..]
-  edit parity = @parity[..]
-  parallel.each_index(count, k => {
-    stripe = stripe_at(league, block_size, k)
-    f(stripe, edit data.chunk_up_to(k, data_size), edit parity.chunk_up_to(k, parity_size))
+// These two call `f` with each stripe and its bytes, on all cores.
+inline fn DiskArray.edit_stripes(edit self, f: pure fn(Stripe, edit [u8])) {
+  league = @league
+  size = stripe_size(league)
+  edit all = @bytes[..]
+  batch_count = all.size.ceil_div(max_batch_size).round_up(4)
+  batch_size = all.size.ceil_div(batch_count).round_up(size)
+  parallel.each_index(all.size.ceil_div(batch_size), number => {
+    edit batch = all.chunk_up_to(number, batch_size)
+    for at in 0..batch.size by size {
+      edit bytes = batch[at..].first_items(size)
+      f(stripe_at(league, number * batch_size + at, bytes.size), edit bytes)
+    }
   })
 }
 
-inline fn DiskArray.map_stripes<T>(self, f: pure fn(Stripe, [u8], [u8]) -> T) -> List<T> {
-  (data_size, parity_size) = stripe_sizes(@league)
-  parallel.filled_by(@stripe_count(), k => {
-    stripe = stripe_at(@league, @block_size, k)
-    f(stripe, @data.chunk_up_to(k, data_size), @parity.chunk_up_to(k, parity_size))
+inline fn DiskArray.map_stripes<T>(self, f: pure fn(Stripe, [u8]) -> T) -> List<T> {
+  size = stripe_size(@league)
+  parallel.filled_by(@bytes.size.ceil_div(size), number => {
+    bytes = @bytes.chunk_up_to(number, size)
+    f(stripe_at(@league, number * size, bytes.size), bytes)
   })
 }

@@ -37,28 +37,11 @@ fn plain_disks(prime: Int, contents: [u8]) -> List<List<List<u8>>> {
   contents.chunks(size).map(share => plain_stripe(prime, share))
 }
 
-// Where a disk's bytes are in a stripe's parity and in its data.
-fn spans(stripe: Stripe, round: Int) -> ((Int, Int), (Int, Int)) {
-  (prime, width) = (stripe.league.prime, stripe.width)
-  row = (prime - 3) / 2 * width
-  if round == prime - 1 { return ((0, 0), (round * row, prime * row + width)) }
-  ((round * width, (round + 1) * width), (round * row, (round + 1) * row))
-}
-
 // What each disk holds of each stripe, whether or not it's lost.
 fn DiskArray.images(self) -> List<List<List<u8>>> {
-  @map_stripes((stripe, data, parity) => List.filled_by(stripe.league.prime, round => {
-    (in_parity, in_data) = spans(stripe, round)
-    concat([parity[in_parity.0..in_parity.1], data[in_data.0..in_data.1]])
-  }))
-}
-
-// Replaces a disk's bytes, in an array of one stripe.
-fn DiskArray.overwrite(edit self, round: Int, image: [u8]) {
-  (in_parity, in_data) = spans(stripe_at(@league, @block_size, 0), round)
-  split = in_parity.1 - in_parity.0
-  @parity[in_parity.0..in_parity.1].copy_from(image[..split])
-  @data[in_data.0..in_data.1].copy_from(image[split..])
+  @bytes.chunks(stripe_size(@league)).map(stripe => {
+    stripe.chunks(stripe.size / @league.prime).map(disk => copy disk)
+  })
 }
 
 test "five disks, worked by hand" {
@@ -94,10 +77,8 @@ test "blocks that end around the edge of a stripe" {
 test "the audit notices a flipped bit anywhere" {
   var array = DiskArray(league_of(7), Given(noise(30)))
   round = each(0..7)
-  var image = copy array.images()[0][round]
   at = each(0..6)
-  image[at] ^= 0x10
-  array.overwrite(round, image)
+  array.bytes.chunk(round, 6)[at] ^= 0x10
   is_in_parity = round < 6 and at < 2
   expect array.audit(Given(noise(30)))
     == Audit { is_as_written: is_in_parity, parity_agrees: false }
@@ -105,26 +86,17 @@ test "the audit notices a flipped bit anywhere" {
 
 test "the audit covers both ends of every stripe" {
   league = league_of(5)
-  (data_size, parity_size) = stripe_sizes(league)
-  contents = noise(2 * data_size + 6)
+  contents = noise(6 * (2 * stripe_width(league) + 1))
   var array = DiskArray(league, Given(contents))
-  is_in_parity = each(false, true)
-  number = each(0..3)
-  edit share = if is_in_parity {
-    array.parity.chunk_up_to(number, parity_size)
-  } else {
-    array.data.chunk_up_to(number, data_size)
-  }
-
-  at = each(0, share.size - 1)
-  share[at] ^= 1
-  expect array.audit(Given(contents)) == Audit { is_as_written: is_in_parity, parity_agrees: false }
+  edit bytes = array.bytes.chunk_up_to(each(0..3), stripe_size(league))
+  at = each(0, bytes.size - 1)
+  bytes[at] ^= 1
+  expect array.audit(Given(contents)) == Audit { is_as_written: at == 0, parity_agrees: false }
 }
 
-test "the audit notices an original of another size" {
-  array = DiskArray(league_of(5), Given([1, 2, 0]))
-  original = concat([[u8(1), 2], List.filled(each(0, 2, 9), u8(0))])
-  expect array.audit(Given(original)) == Audit { is_as_written: false, parity_agrees: true }
+test "the audit notices other records, even with the right parity" {
+  array = DiskArray(league_of(5), Given([1, 2, 3]))
+  expect array.audit(Given([1, 2, 4])) == Audit { is_as_written: false, parity_agrees: true }
 }
 
 // The two disks may be the same one, which covers a single loss.
@@ -164,7 +136,7 @@ test "a rescue never reads a block that's still lost" {
   var array = DiskArray(league_of(7), Given(contents))
   for round in [each(0..7), each(0..7)] {
     array.smash(round)
-    array.overwrite(round, noise(9))
+    array.bytes.chunk(round, 9).copy_from(noise(9))
   }
 
   array.rebuild()

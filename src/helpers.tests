@@ -18,14 +18,8 @@ pub fn Given.new(bytes: [u8]) -> Given { Given { bytes } }
 
 pub Given is Source {
   fn size(self) -> Size { @bytes.size }
-
-  fn fill(edit self, at: Size, edit out: [u8]) {
-    if not out.is_empty() { out.copy_from(@bytes[at..at + out.size]) }
-  }
-
-  fn matches(edit self, at: Size, bytes: [u8]) -> Bool {
-    bytes.is_empty() or bytes == @bytes[at..at + bytes.size]
-  }
+  fn fill(edit self, at: Size, edit out: [u8]) { out.copy_from(@bytes[at..at + out.size]) }
+  fn matches(edit self, at: Size, bytes: [u8]) -> Bool { bytes == @bytes[at..at + bytes.size] }
 }
 
 pub fn bytes_of<S: Source>(take contents: S) -> List<u8> {

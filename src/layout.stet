@@ -6,6 +6,8 @@ import ./league { League, Round, Team }
 
 pub fn slots_per_disk(league: League) -> Int { league.member_count() / 2 }
 
+pub fn block_count(league: League) -> Int { slots_per_disk(league) * league.round_count() }
+
 // There's one for each pair of members.
 pub fn data_block_count(league: League) -> Int { slots_per_disk(league) * (league.prime - 2) }
 
@@ -38,17 +40,6 @@ pub fn team_in(league: League, round: Round, slot: Int) -> Team {
   place = if slot >= distance(league, league.second_guest(), round) { slot + 1 } else { slot }
   team = if round >= place { round - place } else { round - place + league.prime }
   min(team, league.opponent(team, round))
-}
-
-// How many data blocks the first few disks hold.
-pub fn data_blocks_before(league: League, disks: Int) -> Int {
-  if disks == league.round_count() { return data_block_count(league) }
-  disks * (slots_per_disk(league) - 1)
-}
-
-// Data blocks are numbered disk by disk, and then slot by slot.
-pub fn data_block_number(league: League, team: Team, round: Round) -> Int {
-  data_blocks_before(league, round) + slot_of(league, team, round) - first_data_slot(league, round)
 }
 
 // Neighboring data slots. In each one, the first team is one higher and the other is one lower.

@@ -1,7 +1,6 @@
 // Contents that can be had a piece at a time, so that a large array needs no copy of them.
 //
 // The methods may keep a cache, but the contents never change. Each core works on its own copy.
-// Only an empty piece may be past the end.
 pub trait Source {
   size(self) -> Size
 

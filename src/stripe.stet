@@ -1,7 +1,7 @@
 // The XOR code, on one stripe of the array.
 //
 // A stripe has the same few bytes of every block, so it's a small array of its own, which one core
-// can work on. Its `data` has each disk's data slots in turn, and its `parity` each member's block.
+// can work on. Its bytes are each disk's slots in turn.
 import ./layout
 import ./league { League, Round, Team }
 import ./source { Source }
@@ -14,82 +14,64 @@ pub data Stripe { league: League, width: Size, start: Size }
 pub data Audit { is_as_written: Bool, parity_agrees: Bool }
 
 // Fills a blank stripe. Each disk's blocks are tallied while they're still in the cache.
-pub fn Stripe.write<S: Source>(self, edit data: [u8], edit parity: [u8], take contents: S) {
-  var tally = Tally(@league, @width)
+pub fn Stripe.write<S: Source>(self, edit bytes: [u8], take contents: S) {
+  var tally = Tally(@league, @width), at = @start
   for round in 0..@league.round_count() {
-    (from, to) = @span(round)
-    contents.fill(@start + from, edit data[from..@padding_start(from, to, contents.size())])
-    tally.add_disk(round, data[from..to])
+    edit share = data_in(edit bytes, self, round).first_items(contents.size() - at)
+    contents.fill(at, edit share)
+    at += share.size
+    tally.add_data(round, data_in(bytes, self, round))
   }
 
-  parity.copy_from(tally.into_sums())
+  sums = tally.into_sums()
+  for team in 0..@league.member_count() {
+    block_in(edit bytes, self, team, @league.parity_round(team)).copy_from(sums.chunk(team, @width))
+  }
 }
 
-pub fn Stripe.wipe(self, edit data: [u8], edit parity: [u8], round: Round) {
-  (from, to) = @span(round)
-  data[from..to].fill(0)
-  if @league.is_member(round) { parity.chunk(round, @width).fill(0) }
+pub fn Stripe.wipe(self, edit bytes: [u8], round: Round) {
+  disk_in(edit bytes, self, round).fill(0)
 }
 
 // Follows a plan for the lost disks, without reading them.
-pub fn Stripe.rebuild(self, edit data: [u8], edit parity: [u8], lost: [Round], plan: [Step]) {
+pub fn Stripe.rebuild(self, edit bytes: [u8], lost: [Round], plan: [Step]) {
   var tally = Tally(@league, @width)
   for round in 0..@league.round_count() {
-    (from, to) = @span(round)
-    if not lost.has(round) { tally.add_disk(round, data[from..to]) }
+    if not lost.has(round) { tally.add_disk(round, disk_in(bytes, self, round)) }
   }
 
-  // A member's blocks XOR to zero. So the sum of those it has is the sum of those it lacks.
+  // A member's blocks XOR to zero, so the sum of those it has is the sum of those it lacks.
   var lacking = tally.into_sums()
-  for team in 0..@league.member_count() {
-    if not lost.has(@league.parity_round(team)) {
-      xor_into(edit lacking.chunk(team, @width), parity.chunk(team, @width))
-    }
-  }
-
   for step in plan {
-    @set_block(edit data, edit parity, step, lacking.chunk(step.team, @width))
+    edit block = block_in(edit bytes, self, step.team, step.round)
+    block.copy_from(lacking.chunk(step.team, @width))
     opponent = @league.opponent(step.team, step.round)
-    if @league.is_member(opponent) {
-      xor_into(edit lacking.chunk(opponent, @width), @block(data, parity, step.team, step.round))
-    }
+    if @league.is_member(opponent) { xor_into(edit lacking.chunk(opponent, @width), block) }
   }
 }
 
 // Compares every byte with the original, and works out the parity afresh, in one pass.
-pub fn Stripe.audit<S: Source>(self, data: [u8], parity: [u8], take original: S) -> Audit {
-  var tally = Tally(@league, @width), is_as_written = true
+pub fn Stripe.audit<S: Source>(self, bytes: [u8], take original: S) -> Audit {
+  var tally = Tally(@league, @width), at = @start, is_as_written = true
   for round in 0..@league.round_count() {
-    (from, to) = @span(round)
-    tally.add_disk(round, data[from..to])
-    stored = data[from..@padding_start(from, to, original.size())]
-    if not original.matches(@start + from, stored) { is_as_written = false }
+    tally.add_disk(round, disk_in(bytes, self, round))
+    share = data_in(bytes, self, round).first_items(original.size() - at)
+    if not original.matches(at, share) { is_as_written = false }
+    at += share.size
   }
 
-  Audit { is_as_written, parity_agrees: tally.into_sums() == parity }
+  Audit { is_as_written, parity_agrees: tally.is_zero() }
 }
 
-pub fn Stripe.block(self, data: [u8], parity: [u8], team: Team, round: Round) -> [u8] {
-  if round == @league.parity_round(team) { return parity.chunk(team, @width) }
-  data.chunk(layout.data_block_number(@league, team, round), @width)
+fn disk_in(bytes: [u8], stripe: Stripe, round: Round) -> edit [u8] {
+  bytes.chunk(round, layout.slots_per_disk(stripe.league) * stripe.width)
 }
 
-pub fn Stripe.set_block(self, edit data: [u8], edit parity: [u8], step: Step, bytes: [u8]) {
-  if step.round == @league.parity_round(step.team) {
-    parity.chunk(step.team, @width).copy_from(bytes)
-  } else {
-    data.chunk(layout.data_block_number(@league, step.team, step.round), @width).copy_from(bytes)
-  }
+// A disk's blocks, without its parity.
+fn data_in(bytes: [u8], stripe: Stripe, round: Round) -> edit [u8] {
+  disk_in(edit bytes, stripe, round)[layout.first_data_slot(stripe.league, round) * stripe.width..]
 }
 
-// Where a disk's blocks start and end in the data.
-fn Stripe.span(self, round: Round) -> (Int, Int) {
-  from = layout.data_blocks_before(@league, round)
-  to = layout.data_blocks_before(@league, round + 1)
-  (from * @width, to * @width)
-}
-
-// Where the contents give way to padding, within a span of the data.
-fn Stripe.padding_start(self, from: Int, to: Int, contents_size: Size) -> Int {
-  (contents_size - @start).clamp(from, to)
+pub fn block_in(bytes: [u8], stripe: Stripe, team: Team, round: Round) -> edit [u8] {
+  disk_in(edit bytes, stripe, round).chunk(layout.slot_of(stripe.league, team, round), stripe.width)
 }

@@ -1,4 +1,4 @@
-// Works out the XOR of each member's data blocks, in one pass over the disks.
+// Works out the XOR of each member's blocks, in one pass over the disks.
 import ./layout
 import ./league { League, Round }
 
@@ -12,8 +12,19 @@ pub fn Tally.new(league: League, width: Size) -> Tally {
   Tally { league, width, rising: List.filled(size, 0), falling: List.filled(size, 0) }
 }
 
-// Takes all of a disk's data blocks, without its parity.
+// Adds all of a disk's blocks, including any parity.
 pub simd fn Tally.add_disk(edit self, round: Round, blocks: [u8]) {
+  parity_size = layout.first_data_slot(@league, round) * @width
+  if parity_size > 0 {
+    team = @league.opponent(@league.first_guest(), round)
+    xor_into(edit @rising.chunk(team, @width), blocks[..parity_size])
+  }
+
+  @add_data(round, blocks[parity_size..])
+}
+
+// Adds just a disk's data blocks.
+pub simd fn Tally.add_data(edit self, round: Round, blocks: [u8]) {
   var rest = blocks
   for stretch in layout.stretches(@league, round) {
     if stretch.count == 0 { continue }
@@ -33,6 +44,13 @@ pub simd fn Tally.into_sums(take self) -> List<u8> {
   }
 
   @rising
+}
+
+// Whether every member's blocks cancel out, as its data and its parity should.
+pub simd fn Tally.is_zero(take self) -> Bool {
+  var bits: u8 = 0
+  for byte in @into_sums() { bits |= byte }
+  bits == 0
 }
 
 pub inline fn xor_into(edit total: [u8], bytes: [u8]) {

@@ -15,6 +15,6 @@ test "a disk's blocks count for their own two teams, and no others" {
   }
 
   var tally = Tally(league, width)
-  tally.add_disk(round, blocks)
+  tally.add_data(round, blocks)
   expect tally.into_sums() == expected
 }
