@@ -4,17 +4,18 @@ import ./layout
 import ./league { League, Round, Team }
 import ./source { Source }
 import ./stripe { Audit, Stripe, block_in }
-import ./tally { xor_into }
+import ./tally { line_size, xor_into }
 import ./zigzag { Step }
 
-// A stripe's parity takes about this much, so that its tally stays in the nearest cache.
-const stripe_parity_size = 16_384
+// A stripe's parity takes up to this much, so that its tally stays in the nearest cache.
+const stripe_parity_size = 8192
 
-// This keeps whole records together, and vectors aligned.
-const width_unit = 32
+// A large league's stripes are this wide anyway, so that they hold whole records.
+const min_width = 32
 
 // A core takes many stripes at a time, since two that first touch one huge page both clear it.
 const max_batch_size = 12_000_000
+const batch_multiple = 4  // A few batches should still divide evenly among a few cores.
 
 type Disk { lost_slots: Set<Int> = Set() }
 
@@ -128,7 +129,7 @@ fn DiskArray.mark_restored(edit self, step: Step) {
 
 // How much of each block a stripe has. The last may have less.
 fn stripe_width(league: League) -> Size {
-  (stripe_parity_size / league.member_count() + 1).round_up(width_unit)
+  max(stripe_parity_size / league.member_count() / line_size * line_size, min_width)
 }
 
 fn stripe_size(league: League) -> Size { layout.block_count(league) * stripe_width(league) }
@@ -144,7 +145,7 @@ inline fn DiskArray.edit_stripes(edit self, f: pure fn(Stripe, edit [u8])) {
   league = @league
   size = stripe_size(league)
   edit all = @bytes[..]
-  batch_count = all.size.ceil_div(max_batch_size).round_up(4)
+  batch_count = all.size.ceil_div(max_batch_size).round_up(batch_multiple)
   batch_size = all.size.ceil_div(batch_count).round_up(size)
   parallel.each_index(all.size.ceil_div(batch_size), number => {
     edit batch = all.chunk_up_to(number, batch_size)

@@ -1,4 +1,5 @@
-import ./helpers { Given, league_of, noise, small_primes }
+import ./helpers { Given, bytes_of, league_of, noise, small_primes }
+import ./records
 
 const sound = Audit { is_as_written: true, parity_agrees: true }
 
@@ -122,6 +123,46 @@ test "any two disks come back, in each league" {
 
 test "any two disks come back, whatever they hold" (contents: List<u8>) {
   check_every_loss(each(3, 5, 7), contents)
+}
+
+fn check_ledger(prime: Int, size: Size, lost: [Int]) {
+  original = records.ledger(size)
+  expected = plain_disks(prime, bytes_of(original))
+  var array = DiskArray(league_of(prime), original)
+  expect array.images() == expected
+
+  for round in lost {
+    array.smash(round)
+    expect array.images().all(stripe => stripe[round].all(byte => byte == 0))
+  }
+
+  array.rebuild()
+  expect array.images() == expected
+  expect array.audit(original) == sound
+}
+
+test "records come back from several stripes" (extra: u16, first: u8, second: u8) {
+  prime = each(3, 7, 11)
+  one_stripe = layout.data_block_count(league_of(prime)) * stripe_width(league_of(prime))
+  check_ledger(prime, one_stripe + extra / 8, [first % prime, second % prime])
+}
+
+test "records come back when each batch has several stripes" {
+  check_ledger(5, 6 * 10 * stripe_width(league_of(5)) + 7, [0, 4])
+}
+
+test "records come back in a league with the narrowest stripes" {
+  league = league_of(131)
+  expect stripe_width(league) == min_width
+  check_ledger(131, layout.data_block_count(league) * (min_width + 3) - 1000, [40, 130])
+}
+
+test "a block is gathered from every stripe, and restored in each" {
+  contents = noise(2 * stripe_width(league_of(3)) + 1)
+  var array = DiskArray(league_of(3), Given(contents))
+  array.smash(2)
+  array.restore(Step { team: 0, round: 2 })
+  expect array.block(0, 2) == contents
 }
 
 test "nothing is left of a smashed disk" {

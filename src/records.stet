@@ -57,6 +57,7 @@ pub Ledger is Source {
 
 simd fn fill_records(edit records: Ledger, at: Size, edit out: [u8]) {
   records.for_each(at, out.size, (offset, record) => {
+    out.prefetch(offset + page_size)
     out[offset..offset + record.size].copy_from(record)
   })
 }

@@ -2,6 +2,12 @@
 import ./layout
 import ./league { League, Round }
 
+pub const line_size = 64  // A cache line, which is also the widest vector.
+
+// The tally is what first reads the disks, so it mostly waits for memory. They lie one after
+// another, so it helps to prefetch even past a disk's end.
+const prefetch_distance = 4096
+
 // A member's sum is kept in two parts, and `falling` lists the members backward. So a stretch of a
 // disk lines up with a stretch of each list, and is XORed as a whole, however small its blocks are.
 pub type Tally { league: League, width: Size, rising: List<u8>, falling: List<u8> }
@@ -17,6 +23,7 @@ pub simd fn Tally.add_disk(edit self, round: Round, blocks: [u8]) {
   parity_size = layout.first_data_slot(@league, round) * @width
   if parity_size > 0 {
     team = @league.opponent(@league.first_guest(), round)
+    for at in 0..parity_size by line_size { blocks.prefetch(at + prefetch_distance) }
     xor_into(edit @rising.chunk(team, @width), blocks[..parity_size])
   }
 
@@ -62,8 +69,18 @@ pub inline fn xor_into(edit total: [u8], bytes: [u8]) {
 inline fn xor_into_both(edit first: [u8], edit second: [u8], bytes: [u8]) {
   require first.size == bytes.size, second.size == bytes.size
 
-  for i, byte in bytes {
-    first[i] ^= byte
-    second[i] ^= byte
+  var at: Size = 0
+  while at + line_size <= bytes.size {
+    bytes.prefetch(at + prefetch_distance)
+    var line = [u8(0); line_size]
+    for i in 0..line_size { line[i] = bytes[at + i] }
+    for i in 0..line_size { first[at + i] ^= line[i] }
+    for i in 0..line_size { second[at + i] ^= line[i] }
+    at += line_size
+  }
+
+  for i in at..bytes.size {
+    first[i] ^= bytes[i]
+    second[i] ^= bytes[i]
   }
 }

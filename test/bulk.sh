@@ -15,7 +15,16 @@ for first in 1 2 3 4 5 6; do
 done
 
 rescue --prime 3 1 2
+rescue --prime 23 1 12
 rescue --prime 101 40 101
+rescue --prime 1009 500 1008
+rescue --prime 10007 1 10007
+
+# The largest league, and a large array. Each takes about 2 GB, and neither is held to a second.
+"$PROGRAM" bulk --prime 65521 2 40000 > report
+grep -q '^All 64,000,000 bytes are as written, and parity agrees' report
+"$PROGRAM" bulk --prime 1009 --megabytes 2000 2 5 > report
+grep -q '^All 2,000,000,000 bytes are as written, and parity agrees' report
 
 code=0
 "$PROGRAM" bulk 1 4 6 > report || code=$?
