@@ -69,8 +69,8 @@ pub fn DiskArray.plan(self) -> List<Step> {
 
 // Restores every lost block, or else changes nothing.
 pub fn DiskArray.rebuild(edit self) {
-  tested claim fails == (old @lost_disks().size > 2)
-  tested claim if fails { identical(self, old self) }
+  claim fails == (old @lost_disks().size > 2)
+  claim if fails { identical(self, old self) }
 
   plan = @plan()
   lost = @lost_disks()
@@ -99,7 +99,7 @@ pub fn DiskArray.restore(edit self, step: Step) {
 // Checks the disks against what was written to them. Returns none until all of them are whole.
 pub fn DiskArray.audit<S: Source + Copy>(self, original: S) -> Audit? {
   require original.size() == @stored_size
-  tested claim (result is none) == (@lost_disks().size > 0)
+  claim (result is none) == (@lost_disks().size > 0)
 
   if not @lost_disks().is_empty() { return none }
   audits = @map_stripes((stripe, bytes) => stripe.audit(bytes, original))

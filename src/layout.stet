@@ -49,15 +49,9 @@ pub data Stretch { rising: Int, falling: Int, count: Size }
 // where the teams' numbers wrap around the circle.
 pub fn stretches(league: League, round: Round) -> [Stretch; 2] {
   require round < league.round_count()
-  tested claim first_data_slot(league, round) + result[0].count + result[1].count
-    == slots_per_disk(league)
-  tested claim is_stretch_at(league, round, first_data_slot(league, round), result[0])
-  tested claim is_stretch_at(
-    league,
-    round,
-    first_data_slot(league, round) + result[0].count,
-    result[1],
-  )
+  claim first_data_slot(league, round) + result[0].count + result[1].count == slots_per_disk(league)
+  claim is_stretch_at(league, round, first_data_slot(league, round), result[0])
+  claim is_stretch_at(league, round, first_data_slot(league, round) + result[0].count, result[1])
 
   gap = distance(league, league.second_guest(), round)
   (rising, falling) = (round + gap + 1, round - gap - 1)
