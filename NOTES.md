@@ -3,6 +3,7 @@
 ## Open questions about the spec
 - The spec calls this a puzzle, but only asks the player to pick disks and watch. `watch` does just that, and `play` also lets the player find each step.
 - It doesn't say which teams are the guests. The first is the one that stays put in the circle method, and the second is the last team on the circle.
+- Must the disks hold all of the records at once? `bulk` assumes so: it writes everything before it smashes anything. Taking each stripe from writing to checking and then dropping it would be quicker and far smaller, but it would time many small rescues and not one large one.
 
 ## Rules that must always hold
 1. Whichever two disks I smash, every byte comes back as it was written.
@@ -17,8 +18,8 @@
 - One disk may be smashed by itself. Naming none in `bulk`, or naming one twice, is refused.
 - After a third loss, the story still shows the records that survived, but restores nothing.
 - `watch` and `play` take the primes 3, 5, 7 and 11, so that they fit 80 columns. Each block there is one record of 32 bytes.
-- `bulk` takes any odd prime below 65,536, where an array already has two billion blocks. It cuts the records into one equal block for each data match, and pads the end with zeros.
-- A megabyte is a million bytes. `bulk` needs over three times its size in memory, since it keeps the original and reads everything back to compare.
+- `bulk` takes any odd prime below 65,536, where an array already has two billion blocks. It deals the records, a stripe at a time, into one equal block for each data match, and pads the end with zeros.
+- A megabyte is a million bytes. `bulk` needs about as much memory as its disks hold, which with p disks is p / (p − 2) times the padded records. It uses every core, unless STET_CORES sets fewer.
 - The records are the same on every run.
 - Pauses (`--pause`, 1.5 s by default) and colors are only for a terminal.
 - A bad answer at a prompt is asked again. Disks there are separated by spaces or commas.
