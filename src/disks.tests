@@ -1,4 +1,8 @@
+import runtime
+import sim
+import tasks
 import ./helpers { Given, bytes_of, league_of, noise, small_primes }
+import ./outcome
 import ./records
 
 const sound = Audit { is_as_written: true, parity_agrees: true }
@@ -207,4 +211,32 @@ test "any third loss is unrecoverable" {
   for round in lost { array.smash(round) }
   expect array.rebuild() fails Unrecoverable { lost_disks: lost.sorted() }
   expect array.audit(Given(contents)) is none
+}
+
+// What `outcome.verify` says, or else its panic. It's tested here, where the disks can be damaged.
+fn verdict(array: DiskArray, original: records.Ledger) -> Text {
+  sim.allow_panics(1)
+  tasks.isolated(() => outcome.verify(array, original)) catch _ {
+    stop = runtime.last_stop() else panic("it was stopped")
+    "panic: {stop.message}"
+  }
+}
+
+test "a rescue is refused if the records are wrong, or the parity is, or both" {
+  (flips, expected) = each(
+    (List<Int>(), "All 6 bytes are as written, and parity agrees with a fresh count."),
+    ([9, 2, 4], "panic: the rescue changed the records"),  // Match 1-2, and both teams' parity.
+    ([2], "panic: the rescue left wrong parity"),
+    ([9], "panic: the rescue changed the records"),
+  )
+  var array = DiskArray(league_of(5), records.ledger(6))
+  for at in flips { array.bytes[at] ^= 1 }
+  expect verdict(array, records.ledger(6)) == expected
+}
+
+test "a rescue is refused while a block is still lost" {
+  var array = DiskArray(league_of(5), records.ledger(6))
+  array.smash(0)
+  array.restore(array.plan()[0])
+  expect verdict(array, records.ledger(6)) == "panic: the rescue left a block out"
 }

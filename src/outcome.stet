@@ -10,6 +10,9 @@ pub table Outcome | exit_code: u8 {
 
 // The original is only used here, after the rescue is over.
 pub fn verify(array: DiskArray, original: Ledger) -> Text {
+  // It only returns if the audit found nothing wrong.
+  claim array.audit(original) is some(audit) and audit.is_as_written and audit.parity_agrees
+
   audit = array.audit(original) else panic("the rescue left a block out")
   if not audit.is_as_written { panic("the rescue changed the records") }
   if not audit.parity_agrees { panic("the rescue left wrong parity") }
