@@ -99,6 +99,22 @@ test "the audit covers both ends of every stripe" {
   expect array.audit(Given(contents)) == Audit { is_as_written: at == 0, parity_agrees: false }
 }
 
+test "the audit reaches the last record of a few megabytes" {
+  set_time_limit(120s)
+  league = league_of(7)
+  stripe_count = 150
+  original = records.ledger(stripe_count * layout.data_block_count(league) * stripe_width(league))
+  var array = DiskArray(league, original)
+  expect original.size() > 3_000_000 and array.audit(original) == sound
+
+  // The last disk has no parity, so each stripe ends with a record.
+  for number in [stripe_count / 2, stripe_count] {
+    array.bytes[number * stripe_size(league) - 1] ^= 1
+    expect array.audit(original) == Audit { is_as_written: false, parity_agrees: false }
+    array.bytes[number * stripe_size(league) - 1] ^= 1
+  }
+}
+
 test "the audit notices other records, even with the right parity" {
   array = DiskArray(league_of(5), Given([1, 2, 3]))
   expect array.audit(Given([1, 2, 4])) == Audit { is_as_written: false, parity_agrees: true }
