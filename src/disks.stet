@@ -1,4 +1,6 @@
 // The simulated disks. Their bytes are kept in stripes, which are shared out among the cores.
+part proofs/disks
+
 import parallel
 import ./layout
 import ./league { League, Round, Team }
@@ -28,9 +30,35 @@ pub type DiskArray {
   disks: List<Disk>,
   bytes: List<u8>,  // Each stripe in turn.
 }
+  claim @disks.size == @league.round_count()
+  claim every disk in @disks {
+    every slot in disk.lost_slots { 0 <= slot < layout.slots_per_disk(@league) }
+  }
+
+// Whether a block has been smashed, and not yet restored.
+pub spec fn DiskArray.lacks(self, round: Int, slot: Int) -> Bool {
+  0 <= round < @disks.size and @disks[round].lost_slots.has(slot)
+}
+
+pub spec fn DiskArray.lacks_block(self, team: Team, round: Round) -> Bool {
+  round < @league.round_count()
+    and @league.has_block(team, round)
+    and @lacks(round, layout.slot_of(@league, team, round))
+}
+
+// Whether a disk lacks any of its blocks.
+pub spec fn DiskArray.is_damaged(self, round: Int) -> Bool {
+  0 <= round < @disks.size and not @disks[round].lost_slots.is_empty()
+}
+
+pub spec fn DiskArray.is_whole(self) -> Bool {
+  every round in 0..@league.round_count() { not @is_damaged(round) }
+}
 
 // Deals the contents into equal blocks, a stripe at a time. Zeros pad the end.
 pub fn DiskArray.new<S: Source + Copy>(league: League, contents: S) -> DiskArray {
+  claim result.league == league and result.is_whole()
+
   block_size = max(contents.size().ceil_div(layout.data_block_count(league)), 1)
   var array = DiskArray {
     league,
@@ -46,17 +74,33 @@ pub fn DiskArray.new<S: Source + Copy>(league: League, contents: S) -> DiskArray
 
 // Wipes a disk, so that nothing is left of what it held.
 pub fn DiskArray.smash(edit self, round: Round) {
+  claim every disk in 0..@league.round_count() {
+    every slot in 0..layout.slots_per_disk(@league) {
+      @lacks(disk, slot) == (disk == round or (old self).lacks(disk, slot))
+    }
+  }
+
+  claim every disk in 0..@league.round_count() {
+    @is_damaged(disk) == (disk == round or (old self).is_damaged(disk))
+  }
+
   @disks[round].lost_slots = Set.of(List.filled_by(layout.slots_per_disk(@league), slot => slot))
   @edit_stripes((stripe, edit bytes) => stripe.wipe(edit bytes, round))
 }
 
 // The disks that lack any of their blocks, in order.
 pub fn DiskArray.lost_disks(self) -> List<Round> {
+  claim every round: Round { result.has(round) == @is_damaged(round) }
+  claim every i in 1..result.size { result[i - 1] < result[i] }
+
   @all_rounds().filter(round => not @disks[round].lost_slots.is_empty())
 }
 
 // The rounds in which a team lacks its block, in order.
 pub fn DiskArray.lost_by(self, team: Team) -> List<Round> {
+  claim every round: Round { result.has(round) == @lacks_block(team, round) }
+  claim every i in 1..result.size { result[i - 1] < result[i] }
+
   @all_rounds().filter(round => @league.has_block(team, round) and @is_lost(team, round))
 }
 
@@ -71,16 +115,39 @@ pub fn DiskArray.plan(self) -> List<Step> {
 pub fn DiskArray.rebuild(edit self) {
   claim fails == (old @lost_disks().size > 2)
   claim if fails { identical(self, old self) }
+  claim if succeeds { @is_whole() }
 
   plan = @plan()
   lost = @lost_disks()
   @edit_stripes((stripe, edit bytes) => stripe.rebuild(edit bytes, lost, plan))
-  for step in plan { @mark_restored(step) }
+  spec smashed = self
+  for done, step in plan {
+    invariant @league == smashed.league
+    invariant every round in 0..@league.round_count() {
+      every slot in 0..layout.slots_per_disk(@league) {
+        if @lacks(round, slot) {
+          lost.has(round) and not restores(@league, plan, done, round, slot)
+        }
+      }
+    }
+
+    @mark_restored(step)
+  }
+
+  proof plan_reaches_every_slot(@league, lost, plan)
+  proof lacks_nothing(self)
 }
 
 // Restores the one block that a team lacks, as the XOR of its others.
 pub fn DiskArray.restore(edit self, step: Step) {
   require @lost_by(step.team) == [step.round]
+  claim every round in 0..@league.round_count() {
+    every slot in 0..layout.slots_per_disk(@league) {
+      @lacks(round, slot)
+        == ((old self).lacks(round, slot)
+          and not (round == step.round and slot == layout.slot_of(@league, step.team, step.round)))
+    }
+  }
 
   others =
     @all_rounds().filter(round => round != step.round and @league.has_block(step.team, round))
