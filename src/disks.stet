@@ -46,6 +46,13 @@ pub spec fn DiskArray.lacks_block(self, team: Team, round: Round) -> Bool {
     and @lacks(round, layout.slot_of(@league, team, round))
 }
 
+// Whether the step's block is the only one that its team lacks.
+pub spec fn DiskArray.can_restore(self, step: Step) -> Bool {
+  @lacks_block(step.team, step.round) and every round in 0..@league.round_count() {
+    round == step.round or not @lacks_block(step.team, round)
+  }
+}
+
 // Whether a disk lacks any of its blocks.
 pub spec fn DiskArray.is_damaged(self, round: Int) -> Bool {
   0 <= round < @disks.size and not @disks[round].lost_slots.is_empty()
@@ -100,6 +107,7 @@ pub fn DiskArray.lost_disks(self) -> List<Round> {
 pub fn DiskArray.lost_by(self, team: Team) -> List<Round> {
   claim every round: Round { result.has(round) == @lacks_block(team, round) }
   claim every i in 1..result.size { result[i - 1] < result[i] }
+  claim every round: Round { (result == [round]) == @can_restore(Step { team, round }) }
 
   @all_rounds().filter(round => @league.has_block(team, round) and @is_lost(team, round))
 }

@@ -36,6 +36,12 @@ pub fn League.first_guest(self) -> Team { @prime }
 pub fn League.second_guest(self) -> Team { @prime - 1 }
 pub fn League.is_member(self, team: Team) -> Bool { team < @member_count() }
 
+// Whether these are some of the league's rounds, in order and with none repeated.
+pub spec fn League.are_rounds_in_order(self, rounds: [Round]) -> Bool {
+  (every round in rounds { round < @prime })
+    and every i in 1..rounds.size { rounds[i - 1] < rounds[i] }
+}
+
 pub fn League.opponent(self, team: Team, round: Round) -> Team {
   require team <= @prime, round < @prime
   claim result <= @prime and result != team

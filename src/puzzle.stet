@@ -1,5 +1,6 @@
 // The puzzle: the player names the team that can restore the next block.
 import ./disks { DiskArray }
+import ./league { Round }
 import ./teams
 import ./wording
 import ./zigzag { Step }
@@ -10,6 +11,17 @@ pub type Verdict = right(Step) | miss(Text) | unknown_team
 pub data Score { found: Size = 0, hints: Size = 0, misses: Size = 0 }
 
 pub fn judge(array: DiskArray, answer: Str) -> Verdict {
+  spec named = teams.find(array.league, answer)
+  claim (result is :unknown_team) == (named is none)
+  claim if result is :right(step) { named == step.team and array.can_restore(step) }
+
+  // A team that could restore a block is never called a miss.
+  claim if named is some(team) {
+    every round: Round {
+      if array.can_restore(Step { team, round }) { result is :right(_) }
+    }
+  }
+
   league = array.league
   team = teams.find(league, answer) else return :unknown_team
   name = teams.name(league, team)
@@ -30,6 +42,8 @@ pub fn judge(array: DiskArray, answer: Str) -> Verdict {
 // The first step of the plan that can be taken now, whichever arm the player has been following.
 // Returns none once everything is back.
 pub fn next_step(array: DiskArray, plan: [Step]) -> Step? {
+  claim if result is some(step) { array.can_restore(step) }
+
   plan.first_where(step => array.lost_by(step.team) == [step.round])
 }
 

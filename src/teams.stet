@@ -22,8 +22,17 @@ pub fn match_label(league: League, team: Team, round: Round) -> Text {
   initials.sorted().join("-")
 }
 
+pub spec fn is_called(league: League, team: Team, word: Str) -> Bool {
+  word.equals_no_case_ascii(name(league, team)) or word.equals_no_case_ascii(initial(league, team))
+}
+
 // Finds a team by its name or its initial, in either case.
 pub fn find(league: League, word: Str) -> Team? {
+  claim if result is some(team) { team < league.team_count() and is_called(league, team, word) }
+  claim if result is none {
+    every team in 0..league.team_count() { not is_called(league, team, word) }
+  }
+
   for team in 0..league.team_count() {
     if word.equals_no_case_ascii(name(league, team))
         or word.equals_no_case_ascii(initial(league, team)) {
