@@ -1,7 +1,6 @@
 // Times a rescue of many megabytes, without narrating it.
 import cores
 import ./disks { DiskArray }
-import ./layout
 import ./league { League, Round }
 import ./outcome { Outcome }
 import ./records
@@ -11,6 +10,11 @@ import ./wording
 pub type Megabytes = Int where 1 <= it <= 100_000_000
 
 pub fn run(league: League, megabytes: Megabytes, smashed: [Round]) -> Outcome {
+  proved require league.are_rounds_in_order(smashed)
+  claim before DiskArray.rebuild(array) { array.lost_disks() == smashed }
+  claim (result == :unrecoverable) == (smashed.size > 2)
+  claim if result == :rescued { outcome.verify returned _ }
+
   cores.use_huge_pages()
   original = records.ledger(megabytes * 1_000_000)
   writing_began = Clock.monotonic()
@@ -19,8 +23,10 @@ pub fn run(league: League, megabytes: Megabytes, smashed: [Round]) -> Outcome {
     "Wrote {megabytes} MB of trophy records to {league.round_count()} disks in {time_since(writing_began)}."
   )
 
-  for round in smashed { array.smash(round) }
-  Console.print("Smashed {wording.disks(smashed)}.")
+  // The report comes from the array, and not from what was asked for.
+  array.smash_all(smashed)
+  Console.print("Smashed {wording.disks(array.lost_disks())}.")
+  blocks = array.lost_block_count().with_noun("block", "blocks")
 
   rescue_began = Clock.monotonic()
   array.rebuild() catch e {
@@ -28,7 +34,6 @@ pub fn run(league: League, megabytes: Megabytes, smashed: [Round]) -> Outcome {
     return :unrecoverable
   }
 
-  blocks = (smashed.size * layout.slots_per_disk(league)).with_noun("block", "blocks")
   Console.print(
     "Rebuilt {blocks} of {array.block_size.with_noun("byte", "bytes")} in {time_since(rescue_began)}."
   )

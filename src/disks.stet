@@ -95,6 +95,22 @@ pub fn DiskArray.smash(edit self, round: Round) {
   @edit_stripes((stripe, edit bytes) => stripe.wipe(edit bytes, round))
 }
 
+pub fn DiskArray.smash_all(edit self, rounds: [Round]) {
+  proved require @is_whole(), @league.are_rounds_in_order(rounds)
+  claim @lost_disks() == rounds
+
+  for done, round in rounds {
+    invariant @league == old @league
+    invariant every disk: Round { @is_damaged(disk) == rounds[..done].has(disk) }
+
+    @smash(round)
+  }
+
+  proof same_members_sorted(@lost_disks(), rounds, (a, b) => a < b)
+}
+
+pub fn DiskArray.lost_block_count(self) -> Int { @disks.sum(disk => disk.lost_slots.size) }
+
 // The disks that lack any of their blocks, in order.
 pub fn DiskArray.lost_disks(self) -> List<Round> {
   claim every round: Round { result.has(round) == @is_damaged(round) }
@@ -113,6 +129,13 @@ pub fn DiskArray.lost_by(self, team: Team) -> List<Round> {
 }
 
 pub fn DiskArray.plan(self) -> List<Step> {
+  claim fails == (@lost_disks().size > 2)
+  claim if fails Unrecoverable { lost_disks } { lost_disks == @lost_disks() }
+  claim if succeeds {
+    zigzag.is_possible(@league, @lost_disks(), result)
+      and zigzag.is_complete(@league, @lost_disks(), result)
+  }
+
   lost_disks = @lost_disks()
 
   // allow(slow-guard): it only loops over the lost disks, once for each rescue

@@ -18,6 +18,13 @@ test "bulk rescues two disks" with scenarios {
   })
 }
 
+test "bulk counts the blocks that were really lost" with scenarios {
+  with_tool(() => {
+    result = run_command("bulk 11 -p 11 -m 1")
+    expect result.stdout.contains("\nSmashed disk 11.\nRebuilt 5 blocks of 22,223 bytes in ")
+  })
+}
+
 test "bulk reports a third loss" with scenarios {
   with_tool(() => {
     result = run_command("bulk 1 2 7 -m 1")

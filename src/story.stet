@@ -47,6 +47,8 @@ fn ask(question: Str) -> Text? {
 }
 
 fn Stage.ask_for_disks(self, league: League) -> List<Round> {
+  claim if succeeds { league.are_rounds_in_order(result) }
+
   loop {
     answer = ask("Which two disks will you smash (1 to {league.round_count()})?")
       else fail NothingPicked {}
@@ -109,6 +111,18 @@ fn Stage.ask_for_step(self, array: DiskArray, hint: Step, edit score: Score) -> 
 
 // Asks which disks to smash if none have been picked.
 pub fn tell(mode: Mode, league: League, picked: List<Round>?, pause: Duration) -> Outcome {
+  proved require if picked is some(rounds) { league.are_rounds_in_order(rounds) }
+  claim before DiskArray.plan(array) {
+    if picked is some(rounds) {
+      array.lost_disks() == rounds
+    } else {
+      last Stage.ask_for_disks returned rounds and array.lost_disks() == rounds
+    }
+  }
+
+  claim if succeeds { (result == :unrecoverable) == (DiskArray.plan failed _) }
+  claim if succeeds and result == :rescued { outcome.verify returned _ }
+
   stage = Stage { palette: terminal.palette(:output), pause }
   original = records.ledger(layout.data_block_count(league) * records.record_size)
   var array = DiskArray(league, original)
@@ -119,8 +133,8 @@ pub fn tell(mode: Mode, league: League, picked: List<Round>?, pause: Duration) -
 
   if picked is not none { stage.wait() }
   smashed = picked else stage.ask_for_disks(league)
-  for round in smashed { array.smash(round) }
-  stage.show([line("CRUNCH! You smash {wording.disks(smashed)}.", drawing.heading)])
+  array.smash_all(smashed)
+  stage.show([line("CRUNCH! You smash {wording.disks(array.lost_disks())}.", drawing.heading)])
   stage.show(drawing.fixtures(array))
   stage.show(drawing.ledger(array, []))
   stage.wait()
