@@ -17,6 +17,7 @@ pub data Given { bytes: [u8] }
 pub fn Given.new(bytes: [u8]) -> Given { Given { bytes } }
 
 pub Given is Source {
+  spec fn whole(self) -> [u8] { @bytes }
   fn size(self) -> Size { @bytes.size }
   fn fill(edit self, at: Size, edit out: [u8]) { out.copy_from(@bytes[at..at + out.size]) }
   fn matches(edit self, at: Size, bytes: [u8]) -> Bool { bytes == @bytes[at..at + bytes.size] }

@@ -42,7 +42,19 @@ fn columns(from: Size, text: Str) -> Record {
 const pages_per_volume = 8
 const page_size = season_count * record_size
 
-pub type Ledger { size: Size, open_volume: Int?, picks: [[u8; pages_per_volume]; season_count] }
+type Picks = [[u8; pages_per_volume]; season_count]
+
+pub type Ledger { size: Size, open_volume: Size?, picks: Picks }
+  claim if @open_volume is some(volume) { @picks == picks_of(volume) }
+
+// A byte of the ledger, which depends only on where it is.
+spec fn byte_at(at: Int) -> u8 {
+  opaque
+  if not (0 <= at < 1 << 60) { return 0 }
+  page = at / page_size
+  season = at % page_size / record_size
+  record_of(picks_of(page / pages_per_volume), page % pages_per_volume, season)[at % record_size]
+}
 
 // This many bytes of records, which are the same on every run. The last may be cut short.
 pub fn ledger(size: Size) -> Ledger {
@@ -50,26 +62,46 @@ pub fn ledger(size: Size) -> Ledger {
 }
 
 pub Ledger is Source {
+  spec fn whole(self) -> [u8] { range_list(0, @size).map(at => byte_at(at)) }
   fn size(self) -> Size { @size }
   fn fill(edit self, at: Size, edit out: [u8]) { fill_records(edit self, at, edit out) }
   fn matches(edit self, at: Size, bytes: [u8]) -> Bool { are_records(edit self, at, bytes) }
 }
 
 simd fn fill_records(edit records: Ledger, at: Size, edit out: [u8]) {
+  claim records.size == old records.size
+  claim every i in 0..out.size { out[i] == byte_at(at + i) }
+
   records.for_each(at, out.size, (offset, record) => {
+    invariant every i in 0..offset { out[i] == byte_at(at + i) }
+
     out.prefetch(offset + page_size)
     out[offset..offset + record.size].copy_from(record)
   })
 }
 
 simd fn are_records(edit records: Ledger, at: Size, bytes: [u8]) -> Bool {
+  claim records.size == old records.size
+  claim result == every i in 0..bytes.size { bytes[i] == byte_at(at + i) }
+
   var differences = [u8(0); record_size]
   records.for_each(at, bytes.size, (offset, record) => {
-    found = bytes[offset..offset + record.size]
-    for i in 0..record.size { differences[i] |= found[i] ^ record[i] }
+    invariant (differences == [0; record_size])
+      == every i in 0..offset { bytes[i] == byte_at(at + i) }
+
+    prove every i in offset..offset + record.size { record[i - offset] == byte_at(at + i) }
+    note_differences(edit differences, bytes[offset..offset + record.size], record)
   })
 
   differences == [0; record_size]
+}
+
+inline fn note_differences(edit differences: Record, found: [u8], record: [u8]) {
+  require found.size == record.size, record.size <= record_size
+  claim (differences == [0; record_size])
+    == (old differences == [0; record_size] and found == record)
+
+  for i in 0..record.size { differences[i] |= found[i] ^ record[i] }
 }
 
 // Visits each record in a stretch of the ledger, with its offset in that stretch. Those at the ends
@@ -82,10 +114,13 @@ inline fn Ledger.for_each(edit self, at: Size, size: Size, visit: fn(Int, [u8]))
     column = (at + done) % record_size
     whole = min(season_count - first, (size - done) / record_size)
     if column == 0 and whole > 0 {
-      for i in 0..whole { visit(done + i * record_size, @record(page, first + i)) }
+      for i in 0..whole {
+        visit(done + i * record_size, record_of(@picks, page, first + i))
+      }
+
       done += whole * record_size
     } else {
-      record = @record(page, first)
+      record = record_of(@picks, page, first)
       piece = record[column..].first_items(size - done)
       visit(done, piece)
       done += piece.size
@@ -95,18 +130,27 @@ inline fn Ledger.for_each(edit self, at: Size, size: Size, visit: fn(Int, [u8]))
 
 // Opens the volume that has this page of the ledger, and returns the page's number there.
 inline fn Ledger.turn_to(edit self, page: Size) -> Int {
-  volume = page / pages_per_volume
-  if @open_volume != volume {
-    var rng = random.stream(first_season, volume)
-    for edit picks in @picks { picks = rng.next().be_bytes() }
-    @open_volume = volume
-  }
+  claim @size == old @size and result == page % pages_per_volume
+  claim @picks == picks_of(page / pages_per_volume)
 
+  volume = page / pages_per_volume
+  if @open_volume != volume { (@open_volume, @picks) = (volume, picks_of(volume)) }
   page % pages_per_volume
 }
 
-inline fn Ledger.record(self, page: Int, season: Int) -> Record {
-  var record = awards[@picks[season][page]]
+inline fn picks_of(volume: Size) -> Picks {
+  claim never panics
+
+  var rng = random.stream(first_season, volume), all = [[u8(0); pages_per_volume]; season_count]
+  for edit picks in all { picks = rng.next().be_bytes() }
+  all
+}
+
+inline fn record_of(picks: Picks, page: Int, season: Int) -> Record {
+  require 0 <= page < pages_per_volume, 0 <= season < season_count
+  claim never panics
+
+  var record = awards[picks[season][page]]
   for i in 0..record_size { record[i] |= seasons[season][i] }
   record
 }
