@@ -1,23 +1,13 @@
 // The simulated disks. Their bytes are kept in stripes, which are shared out among the cores.
 part proofs/disks
 
-import parallel
+import ./changes { Rebuild, Restore, Wipe, Write }
 import ./layout
 import ./league { League, Round, Team }
 import ./source { Source }
-import ./stripe { Audit, Stripe, block_in }
-import ./tally { line_size, xor_into }
+import ./stripe { Audit, block_in }
+import ./striping
 import ./zigzag { Step }
-
-// A stripe's parity takes up to this much, so that its tally stays in the nearest cache.
-const stripe_parity_size = 8192
-
-// A large league's stripes are this wide anyway, so that they hold whole records.
-const min_width = 32
-
-// A core takes many stripes at a time, since two that first touch one huge page both clear it.
-const max_batch_size = 12_000_000
-const batch_multiple = 4  // A few batches should still divide evenly among a few cores.
 
 type Disk { lost_slots: Set<Int> = Set() }
 
@@ -75,7 +65,7 @@ pub fn DiskArray.new<S: Source + Copy>(league: League, contents: S) -> DiskArray
     bytes: List.filled(layout.block_count(league) * block_size, 0),
   }
 
-  array.edit_stripes((stripe, edit bytes) => stripe.write(edit bytes, contents))
+  striping.change_each(league, edit array.bytes, Write { contents })
   array
 }
 
@@ -92,7 +82,7 @@ pub fn DiskArray.smash(edit self, round: Round) {
   }
 
   @disks[round].lost_slots = Set.of(List.filled_by(layout.slots_per_disk(@league), slot => slot))
-  @edit_stripes((stripe, edit bytes) => stripe.wipe(edit bytes, round))
+  striping.change_each(@league, edit @bytes, Wipe { round })
 }
 
 pub fn DiskArray.smash_all(edit self, rounds: [Round]) {
@@ -150,7 +140,7 @@ pub fn DiskArray.rebuild(edit self) {
 
   plan = @plan()
   lost = @lost_disks()
-  @edit_stripes((stripe, edit bytes) => stripe.rebuild(edit bytes, lost, plan))
+  striping.change_each(@league, edit @bytes, Rebuild { lost, plan })
   spec smashed = self
   for done, step in plan {
     invariant @league == smashed.league
@@ -180,17 +170,7 @@ pub fn DiskArray.restore(edit self, step: Step) {
     }
   }
 
-  others =
-    @all_rounds().filter(round => round != step.round and @league.has_block(step.team, round))
-  @edit_stripes((stripe, edit bytes) => {
-    var sum = List.filled(stripe.width, u8(0))
-    for round in others {
-      xor_into(edit sum, block_in(bytes, stripe, step.team, round))
-    }
-
-    block_in(edit bytes, stripe, step.team, step.round).copy_from(sum)
-  })
-
+  striping.change_each(@league, edit @bytes, Restore { step })
   @mark_restored(step)
 }
 
@@ -200,7 +180,7 @@ pub fn DiskArray.audit<S: Source + Copy>(self, original: S) -> Audit? {
   claim (result is none) == (@lost_disks().size > 0)
 
   if not @lost_disks().is_empty() { return none }
-  audits = @map_stripes((stripe, bytes) => stripe.audit(bytes, original))
+  audits = striping.map_each(@league, @bytes, (stripe, bytes) => stripe.audit(bytes, original))
   Audit {
     is_as_written: audits.all(audit => audit.is_as_written),
     parity_agrees: audits.all(audit => audit.parity_agrees),
@@ -210,7 +190,9 @@ pub fn DiskArray.audit<S: Source + Copy>(self, original: S) -> Audit? {
 // Returns none if the block is lost.
 pub fn DiskArray.block(self, team: Team, round: Round) -> List<u8>? {
   if @is_lost(team, round) { return none }
-  @map_stripes((stripe, bytes) => copy block_in(bytes, stripe, team, round)).flatten()
+  striping
+    .map_each(@league, @bytes, (stripe, bytes) => copy block_in(bytes, stripe, team, round))
+    .flatten()
 }
 
 fn DiskArray.all_rounds(self) -> List<Round> {
@@ -223,41 +205,4 @@ fn DiskArray.is_lost(self, team: Team, round: Round) -> Bool {
 
 fn DiskArray.mark_restored(edit self, step: Step) {
   _ = @disks[step.round].lost_slots.swap_remove(layout.slot_of(@league, step.team, step.round))
-}
-
-// How much of each block a stripe has. The last may have less.
-fn stripe_width(league: League) -> Size {
-  max(stripe_parity_size / league.member_count() / line_size * line_size, min_width)
-}
-
-fn stripe_size(league: League) -> Size { layout.block_count(league) * stripe_width(league) }
-
-// Describes the stripe that has these bytes of the array.
-fn stripe_at(league: League, offset: Int, size: Size) -> Stripe {
-  blocks = layout.block_count(league)
-  Stripe { league, width: size / blocks, start: offset / blocks * layout.data_block_count(league) }
-}
-
-// These two call `f` with each stripe and its bytes, on all cores.
-inline fn DiskArray.edit_stripes(edit self, f: pure fn(Stripe, edit [u8])) {
-  league = @league
-  size = stripe_size(league)
-  edit all = @bytes[..]
-  batch_count = all.size.ceil_div(max_batch_size).round_up(batch_multiple)
-  batch_size = all.size.ceil_div(batch_count).round_up(size)
-  parallel.each_index(all.size.ceil_div(batch_size), number => {
-    edit batch = all.chunk_up_to(number, batch_size)
-    for at in 0..batch.size by size {
-      edit bytes = batch[at..].first_items(size)
-      f(stripe_at(league, number * batch_size + at, bytes.size), edit bytes)
-    }
-  })
-}
-
-inline fn DiskArray.map_stripes<T>(self, f: pure fn(Stripe, [u8]) -> T) -> List<T> {
-  size = stripe_size(@league)
-  parallel.filled_by(@bytes.size.ceil_div(size), number => {
-    bytes = @bytes.chunk_up_to(number, size)
-    f(stripe_at(@league, number * size, bytes.size), bytes)
-  })
 }

@@ -4,6 +4,7 @@ import tasks
 import ./helpers { Given, bytes_of, league_of, noise, small_primes }
 import ./outcome
 import ./records
+import ./striping { min_width, stripe_size, stripe_width }
 
 const sound = Audit { is_as_written: true, parity_agrees: true }
 

@@ -50,6 +50,18 @@ pub fn Stripe.rebuild(self, edit bytes: [u8], lost: [Round], plan: [Step]) {
   }
 }
 
+// Works out a team's block as the XOR of its others.
+pub fn Stripe.restore(self, edit bytes: [u8], step: Step) {
+  var sum = List.filled(@width, u8(0))
+  for round in 0..@league.round_count() {
+    if round != step.round and @league.has_block(step.team, round) {
+      xor_into(edit sum, block_in(bytes, self, step.team, round))
+    }
+  }
+
+  block_in(edit bytes, self, step.team, step.round).copy_from(sum)
+}
+
 // Compares every byte with the original, and works out the parity afresh, in one pass.
 pub fn Stripe.audit<S: Source>(self, bytes: [u8], take original: S) -> Audit {
   var tally = Tally(@league, @width), at = @start, is_as_written = true

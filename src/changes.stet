@@ -1,0 +1,30 @@
+// The changes that are made to every stripe of an array.
+import ./league { Round }
+import ./source { Source }
+import ./stripe { Stripe }
+import ./striping { Change }
+import ./zigzag { Step }
+
+pub data Write<S: Source + Copy> { contents: S }
+
+pub Write<S: Source + Copy> is Change {
+  fn apply(self, stripe: Stripe, edit bytes: [u8]) { stripe.write(edit bytes, @contents) }
+}
+
+pub data Wipe { round: Round }
+
+pub Wipe is Change {
+  fn apply(self, stripe: Stripe, edit bytes: [u8]) { stripe.wipe(edit bytes, @round) }
+}
+
+pub data Rebuild { lost: [Round], plan: [Step] }
+
+pub Rebuild is Change {
+  fn apply(self, stripe: Stripe, edit bytes: [u8]) { stripe.rebuild(edit bytes, @lost, @plan) }
+}
+
+pub data Restore { step: Step }
+
+pub Restore is Change {
+  fn apply(self, stripe: Stripe, edit bytes: [u8]) { stripe.restore(edit bytes, @step) }
+}
