@@ -13,3 +13,7 @@ pub proof fn lies_between(width: Int, block: Int, i: Int, from: Int, to: Int) {
   claim (from * width <= block * width + i) == (from <= block)
   claim (block * width + i < to * width) == (block < to)
 }
+
+// The prover needs these to rearrange an XOR.
+pub proof fn swap_last(a: u8, b: u8, c: u8) { claim (a ^ b) ^ c == (a ^ c) ^ b }
+pub proof fn regroup(a: u8, b: u8, c: u8, d: u8) { claim (a ^ b) ^ (c ^ d) == (a ^ c) ^ (b ^ d) }

@@ -20,6 +20,9 @@ pub type DiskArray {
   disks: List<Disk>,
   bytes: List<u8>,  // Each stripe in turn.
 }
+  claim @block_size == striping.block_size_for(@league, @stored_size)
+  claim @bytes.size == layout.block_count(@league) * @block_size
+    and striping.is_even(@league, @bytes.size)
   claim @disks.size == @league.round_count()
   claim every disk in @disks {
     every slot in disk.lost_slots { 0 <= slot < layout.slots_per_disk(@league) }
@@ -51,6 +54,13 @@ pub spec fn DiskArray.is_damaged(self, round: Int) -> Bool {
 pub spec fn DiskArray.is_whole(self) -> Bool {
   every round in 0..@league.round_count() { not @is_damaged(round) }
 }
+
+// Whether every byte of the contents is on the disks.
+pub spec fn DiskArray.holds(self, contents: [u8]) -> Bool {
+  striping.holds(@league, @bytes, contents)
+}
+
+pub spec fn DiskArray.has_right_parity(self) -> Bool { striping.has_right_parity(@league, @bytes) }
 
 // Deals the contents into equal blocks, a stripe at a time. Zeros pad the end.
 pub fn DiskArray.new<S: Source + Copy>(league: League, contents: S) -> DiskArray {
@@ -178,13 +188,12 @@ pub fn DiskArray.restore(edit self, step: Step) {
 pub fn DiskArray.audit<S: Source + Copy>(self, original: S) -> Audit? {
   require original.size() == @stored_size
   claim (result is none) == (@lost_disks().size > 0)
+  claim if result is some(audit) {
+    audit.is_as_written == @holds(original.whole()) and audit.parity_agrees == @has_right_parity()
+  }
 
   if not @lost_disks().is_empty() { return none }
-  audits = striping.map_each(@league, @bytes, (stripe, bytes) => stripe.audit(bytes, original))
-  Audit {
-    is_as_written: audits.all(audit => audit.is_as_written),
-    parity_agrees: audits.all(audit => audit.parity_agrees),
-  }
+  striping.audit(@league, @bytes, original)
 }
 
 // Returns none if the block is lost.

@@ -10,8 +10,8 @@ pub table Outcome | exit_code: u8 {
 
 // The original is only used here, after the rescue is over.
 pub fn verify(array: DiskArray, original: Ledger) -> Text {
-  // It only returns if the audit found nothing wrong.
-  claim array.audit(original) is some(audit) and audit.is_as_written and audit.parity_agrees
+  // It only returns if what it says is true.
+  claim array.is_whole() and array.holds(original.whole()) and array.has_right_parity()
 
   audit = array.audit(original) else panic("the rescue left a block out")
   if not audit.is_as_written { panic("the rescue changed the records") }

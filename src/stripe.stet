@@ -2,10 +2,13 @@
 //
 // A stripe has the same few bytes of every block, so it's a small array of its own, which one core
 // can work on. Its bytes are each disk's slots in turn.
+part stripe_rules, proofs/stripe
+
+import ./blocks { byte_in, lies_between, swap_last }
 import ./layout
 import ./league { League, Round, Team }
 import ./source { Source }
-import ./tally { Tally, xor_into }
+import ./tally { Tally, share, xor_into }
 import ./zigzag { Step }
 
 // It has `width` bytes of each block, and its data is the array's contents from `start` on.
@@ -17,9 +20,9 @@ pub data Audit { is_as_written: Bool, parity_agrees: Bool }
 pub fn Stripe.write<S: Source>(self, edit bytes: [u8], take contents: S) {
   var tally = Tally(@league, @width), at = @start
   for round in 0..@league.round_count() {
-    edit share = data_in(edit bytes, self, round).first_items(contents.size() - at)
-    contents.fill(at, edit share)
-    at += share.size
+    edit piece = data_in(edit bytes, self, round).first_items(contents.size() - at)
+    contents.fill(at, edit piece)
+    at += piece.size
     tally.add_data(round, data_in(bytes, self, round))
   }
 
@@ -64,15 +67,69 @@ pub fn Stripe.restore(self, edit bytes: [u8], step: Step) {
 
 // Compares every byte with the original, and works out the parity afresh, in one pass.
 pub fn Stripe.audit<S: Source>(self, bytes: [u8], take original: S) -> Audit {
+  proved require bytes.size == @size(), @start <= original.whole().size
+  claim result.is_as_written == @holds(bytes, original.whole())
+  claim result.parity_agrees == @has_right_parity(bytes)
+
+  spec contents = original.whole()
   var tally = Tally(@league, @width), at = @start, is_as_written = true
   for round in 0..@league.round_count() {
-    tally.add_disk(round, disk_in(bytes, self, round))
-    share = data_in(bytes, self, round).first_items(original.size() - at)
-    if not original.matches(at, share) { is_as_written = false }
-    at += share.size
+    invariant @is_tallied(tally, bytes, [], round)
+    invariant original.whole() == contents
+      and at == min(@start + @data_before(round), contents.size)
+    invariant is_as_written == @holds_up_to(bytes, contents, @data_before(round))
+
+    @tally_disk(edit tally, bytes, round)
+    if not @matches_disk(bytes, round, edit original, edit at) { is_as_written = false }
+    proof holds_one_more(self, bytes, contents, round)
   }
 
+  proof disk_fits(self, 0)
+  proof parity_cancels(self, bytes)
   Audit { is_as_written, parity_agrees: tally.is_zero() }
+}
+
+inline fn Stripe.tally_disk(self, edit tally: Tally, bytes: [u8], round: Round) {
+  proved require bytes.size == @size(), round < @league.round_count()
+  proved require tally.league == @league, tally.width == @width
+  claim tally.league == @league and tally.width == @width
+  claim every team in 0..@league.member_count() {
+    every i in 0..@width {
+      tally.sum(team, i) == (old tally).sum(team, i) ^ @byte_of(bytes, team, round, i)
+    }
+  }
+
+  proof disk_fits(self, round)
+  spec before = tally
+  tally.add_disk(round, disk_in(bytes, self, round))
+  prove every team in 0..@league.member_count() {
+    every i in 0..@width {
+      tally.sum(team, i) == before.sum(team, i) ^ @byte_of(bytes, team, round, i)
+    }
+  } by {
+    shares_are_bytes(self, bytes, round, team, i)
+  }
+}
+
+// Compares a disk's data with the contents from `at` on, and moves `at` past it.
+inline fn Stripe.matches_disk<S: Source>(
+  self,
+  bytes: [u8],
+  round: Round,
+  edit original: S,
+  edit at: Size,
+) -> Bool {
+  spec contents = (old original).whole()
+  proved require bytes.size == @size(), round < @league.round_count()
+  proved require at == min(@start + @data_before(round), contents.size)
+  claim original.whole() == contents and at == min(@start + @data_before(round + 1), contents.size)
+  claim result == @disk_holds(bytes, contents, round)
+
+  proof disk_fits(self, round)
+  piece = data_in(bytes, self, round).first_items(original.size() - at)
+  is_same = original.matches(at, piece)
+  at += piece.size
+  is_same
 }
 
 fn disk_in(bytes: [u8], stripe: Stripe, round: Round) -> edit [u8] {

@@ -1,7 +1,7 @@
 // Works out the XOR of each member's blocks, in one pass over the disks.
 part proofs/tally
 
-import ./blocks { byte_in, lies_between }
+import ./blocks { byte_in, lies_between, regroup }
 import ./layout { Stretch }
 import ./league { League, Round, Team }
 

@@ -48,8 +48,6 @@ proof fn xor_by_blocks(
   lies_between(width, block, i, from, from + count)
 }
 
-proof fn regroup(a: u8, b: u8, c: u8, d: u8) { claim (a ^ b) ^ (c ^ d) == (a ^ c) ^ (b ^ d) }
-
 proof fn both_parts_change(
   before: Tally,
   after: Tally,
