@@ -18,17 +18,141 @@ pub data Audit { is_as_written: Bool, parity_agrees: Bool }
 
 // Fills a blank stripe. Each disk's blocks are tallied while they're still in the cache.
 pub fn Stripe.write<S: Source>(self, edit bytes: [u8], take contents: S) {
+  require bytes.size == layout.block_count(@league) * @width, @start <= contents.size()
+  claim @holds(bytes, contents.whole()) and @has_right_parity(bytes)
+
+  spec whole = contents.whole()
   var tally = Tally(@league, @width), at = @start
   for round in 0..@league.round_count() {
-    edit piece = data_in(edit bytes, self, round).first_items(contents.size() - at)
-    contents.fill(at, edit piece)
-    at += piece.size
-    tally.add_data(round, data_in(bytes, self, round))
+    invariant tally.league == @league and tally.width == @width
+    invariant every team in 0..@league.member_count() {
+      every i in 0..@width { tally.sum(team, i) == @xor_of(bytes, team, i, [team], round) }
+    }
+
+    invariant contents.whole() == whole and at == min(@start + @data_before(round), whole.size)
+    invariant @holds_up_to(bytes, whole, @data_before(round))
+
+    spec before = bytes
+    @fill_disk(edit bytes, round, edit contents, edit at)
+    proof earlier_disks_stay(self, before, bytes, whole, round)
+    proof holds_one_more(self, bytes, whole, round)
+    @tally_data(edit tally, bytes, round)
   }
 
-  sums = tally.into_sums()
-  for team in 0..@league.member_count() {
-    block_in(edit bytes, self, team, @league.parity_round(team)).copy_from(sums.chunk(team, @width))
+  proof disk_fits(self, 0)
+  @store_parity(edit bytes, tally.into_sums())
+}
+
+// Fills a disk's data blocks with the contents from `at` on, and moves `at` past them.
+inline fn Stripe.fill_disk<S: Source>(
+  self,
+  edit bytes: [u8],
+  round: Round,
+  edit contents: S,
+  edit at: Size,
+) {
+  spec whole = (old contents).whole()
+  proved require bytes.size == @size(), round < @league.round_count()
+  proved require at == min(@start + @data_before(round), whole.size)
+  claim contents.whole() == whole and at == min(@start + @data_before(round + 1), whole.size)
+  claim @disk_holds(bytes, whole, round)
+  claim differ_within(old bytes, bytes, @disk_start(round), @disk_start(round + 1))
+
+  proof disk_fits(self, round)
+  edit piece = data_in(edit bytes, self, round).first_items(contents.size() - at)
+  contents.fill(at, edit piece)
+  at += piece.size
+}
+
+inline fn Stripe.tally_data(self, edit tally: Tally, bytes: [u8], round: Round) {
+  proved require bytes.size == @size(), round < @league.round_count()
+  proved require tally.league == @league, tally.width == @width
+  claim tally.league == @league and tally.width == @width
+  claim every team in 0..@league.member_count() {
+    every i in 0..@width {
+      tally.sum(team, i)
+        == (old tally).sum(team, i)
+          ^ if team == round { 0 } else { @byte_of(bytes, team, round, i) }
+    }
+  }
+
+  proof disk_fits(self, round)
+  spec before = tally
+  tally.add_data(round, data_in(bytes, self, round))
+  prove every team in 0..@league.member_count() {
+    every i in 0..@width {
+      tally.sum(team, i)
+        == before.sum(team, i) ^ if team == round { 0 } else { @byte_of(bytes, team, round, i) }
+    }
+  } by {
+    shares_are_bytes(self, bytes, round, team, i)
+  }
+}
+
+inline fn Stripe.store_parity(self, edit bytes: [u8], sums: [u8]) {
+  proved require every team in 0..@league.member_count() {
+    every i in 0..@width {
+      byte_in(sums, @width, team, i) == @xor_of(bytes, team, i, [team], @league.round_count())
+    }
+  }
+
+  claim @has_right_parity(bytes)
+  claim @has_same_data(old bytes, bytes)
+
+  spec dealt = bytes
+  for keeper in 0..@league.member_count() {
+    invariant @has_stored(dealt, bytes, sums, keeper)
+    invariant @has_same_data(dealt, bytes)
+
+    spec before = bytes
+    prove layout.slot_of(@league, keeper, keeper) == 0
+    @put_block(edit bytes, keeper, @league.parity_round(keeper), sums.chunk(keeper, @width))
+    proof data_stays(self, before, bytes, keeper)
+  }
+
+  prove every team in 0..@league.member_count() {
+    every i in 0..@width {
+      @byte_of(bytes, team, team, i) == @xor_of(bytes, team, i, [team], @league.round_count())
+    }
+  } by {
+    sums_are_parity(self, dealt, bytes, sums, team, i)
+  }
+}
+
+// Sets one block, and leaves the rest alone.
+inline fn Stripe.put_block(self, edit bytes: [u8], team: Team, disk: Round, block: [u8]) {
+  proved require disk < @league.round_count(), @league.has_block(team, disk)
+  spec changed = layout.slot_of(@league, team, disk)
+  spec from = @block_start(disk, changed)
+  claim block.size == @width and differ_within(old bytes, bytes, from, from + @width)
+  claim every round in 0..@league.round_count() {
+    every slot in 0..layout.slots_per_disk(@league) {
+      every i in 0..@width {
+        @cell(bytes, round, slot, i)
+          == if round == disk and slot == changed {
+            block[i]
+          } else {
+            @cell(old bytes, round, slot, i)
+          }
+      }
+    }
+  }
+
+  spec before = bytes
+  block_in(edit bytes, self, team, disk).copy_from(block)
+  prove every round in 0..@league.round_count() {
+    every slot in 0..layout.slots_per_disk(@league) {
+      every i in 0..@width {
+        @cell(bytes, round, slot, i)
+          == if round == disk and slot == changed {
+            block[i]
+          } else {
+            @cell(before, round, slot, i)
+          }
+      }
+    }
+  } by {
+    one_cell_changes(self, before, bytes, disk, changed, round, slot, i)
   }
 }
 

@@ -185,3 +185,205 @@ spec fn Stripe.is_tallied(self, tally: Tally, bytes: [u8], left_out: [Int], end:
     every i in 0..@width { tally.sum(team, i) == @xor_of(bytes, team, i, left_out, end) }
   }
 }
+
+// An XOR depends only on the blocks that go into it.
+proof fn same_xor(
+  stripe: Stripe,
+  a: [u8],
+  b: [u8],
+  team: Team,
+  i: Int,
+  out_of_a: [Int],
+  out_of_b: [Int],
+  end: Int,
+) {
+  require every round in 0..end {
+    out_of_a.has(round) == out_of_b.has(round)
+      and (out_of_a.has(round)
+        or stripe.byte_of(a, team, round, i) == stripe.byte_of(b, team, round, i))
+  }
+
+  claim stripe.xor_of(a, team, i, out_of_a, end) == stripe.xor_of(b, team, i, out_of_b, end)
+  decreases max(end, 0)
+
+  if end > 0 { same_xor(stripe, a, b, team, i, out_of_a, out_of_b, end - 1) }
+}
+
+proof fn cell_lies_on_its_disk(stripe: Stripe, round: Int, slot: Int, i: Int, disk: Int) {
+  spec slots = layout.slots_per_disk(stripe.league)
+
+  require 0 <= slot < slots, 0 <= i < stripe.width
+
+  claim ((round * slots + slot) * stripe.width + i < stripe.disk_start(disk)) == (round < disk)
+
+  lies_between(slots, round, slot, 0, disk)
+  lies_between(stripe.width, round * slots + slot, i, 0, disk * slots)
+}
+
+// Whether the two differ only from `from` up to `to`.
+spec fn differ_within(a: [u8], b: [u8], from: Int, to: Int) -> Bool {
+  a.size == b.size and every at in 0..a.size { from <= at < to or a[at] == b[at] }
+}
+
+proof fn other_disk_stays(
+  stripe: Stripe,
+  before: [u8],
+  after: [u8],
+  disk: Round,
+  round: Int,
+  slot: Int,
+  i: Int,
+) {
+  require differ_within(before, after, stripe.disk_start(disk), stripe.disk_start(disk + 1)),
+    round != disk
+  require 0 <= slot < layout.slots_per_disk(stripe.league), 0 <= i < stripe.width
+  claim stripe.cell(after, round, slot, i) == stripe.cell(before, round, slot, i)
+
+  cell_lies_on_its_disk(stripe, round, slot, i, disk)
+  cell_lies_on_its_disk(stripe, round, slot, i, disk + 1)
+}
+
+// Filling a disk leaves the earlier ones' data and sums as they were.
+proof fn earlier_disks_stay(
+  stripe: Stripe,
+  before: [u8],
+  after: [u8],
+  contents: [u8],
+  disk: Round,
+) {
+  require disk < stripe.league.round_count()
+  require differ_within(before, after, stripe.disk_start(disk), stripe.disk_start(disk + 1))
+  require stripe.holds_up_to(before, contents, stripe.data_before(disk))
+  claim stripe.holds_up_to(after, contents, stripe.data_before(disk))
+  claim every team in 0..stripe.league.member_count() {
+    every i in 0..stripe.width {
+      stripe.xor_of(after, team, i, [team], disk) == stripe.xor_of(before, team, i, [team], disk)
+    }
+  } by {
+    prove every round in 0..disk {
+      stripe.byte_of(after, team, round, i) == stripe.byte_of(before, team, round, i)
+    } by {
+      if stripe.league.has_block(team, round) {
+        other_disk_stays(
+          stripe,
+          before,
+          after,
+          disk,
+          round,
+          layout.slot_of(stripe.league, team, round),
+          i,
+        )
+      }
+    }
+
+    same_xor(stripe, after, before, team, i, [team], [team], disk)
+  }
+
+  disk_fits(stripe, disk)
+  prove every offset in 0..stripe.data_before(disk) {
+    after.get(stripe.position_of(offset)) == before.get(stripe.position_of(offset))
+  } by {
+    locate(stripe, offset, disk)
+  }
+}
+
+spec fn Stripe.block_start(self, round: Int, slot: Int) -> Int {
+  @disk_start(round) + slot * @width
+}
+
+proof fn one_cell_changes(
+  stripe: Stripe,
+  before: [u8],
+  after: [u8],
+  disk: Int,
+  changed: Int,
+  round: Int,
+  slot: Int,
+  i: Int,
+) {
+  spec slots = layout.slots_per_disk(stripe.league)
+  spec from = stripe.block_start(disk, changed)
+
+  require differ_within(before, after, from, from + stripe.width),
+    0 <= from <= after.size - stripe.width
+  require 0 <= changed < slots, 0 <= slot < slots, 0 <= i < stripe.width
+
+  claim stripe.cell(after, round, slot, i)
+    == if round == disk and slot == changed {
+      after[from + i]
+    } else {
+      stripe.cell(before, round, slot, i)
+    }
+
+  lies_between(slots, round, slot, disk, disk + 1)
+  lies_between(
+    stripe.width,
+    round * slots + slot,
+    i,
+    disk * slots + changed,
+    disk * slots + changed + 1,
+  )
+}
+
+spec fn Stripe.has_same_data(self, a: [u8], b: [u8]) -> Bool {
+  every offset in 0..@data_size() { a.get(@position_of(offset)) == b.get(@position_of(offset)) }
+}
+
+// Writing a block of parity leaves the data alone.
+proof fn data_stays(stripe: Stripe, before: [u8], after: [u8], disk: Round) {
+  require stripe.league.is_member(disk)
+  require differ_within(
+    before,
+    after,
+    stripe.disk_start(disk),
+    stripe.disk_start(disk) + stripe.width,
+  )
+  claim stripe.has_same_data(before, after)
+
+  disk_fits(stripe, disk)
+  prove every offset in 0..stripe.data_size() {
+    after.get(stripe.position_of(offset)) == before.get(stripe.position_of(offset))
+  } by {
+    locate(stripe, offset, disk)
+  }
+}
+
+// Whether the first `done` members have these sums as their parity, and nothing else has changed.
+spec fn Stripe.has_stored(self, before: [u8], after: [u8], sums: [u8], done: Int) -> Bool {
+  every round in 0..@league.round_count() {
+    every slot in 0..layout.slots_per_disk(@league) {
+      every i in 0..@width {
+        @cell(after, round, slot, i)
+          == if slot == 0 and round < done {
+            byte_in(sums, @width, round, i)
+          } else {
+            @cell(before, round, slot, i)
+          }
+      }
+    }
+  }
+}
+
+proof fn sums_are_parity(
+  stripe: Stripe,
+  before: [u8],
+  after: [u8],
+  sums: [u8],
+  team: Team,
+  i: Int,
+) {
+  spec rounds = stripe.league.round_count()
+
+  require stripe.league.is_member(team), 0 <= i < stripe.width
+  require stripe.has_stored(before, after, sums, stripe.league.member_count())
+  require byte_in(sums, stripe.width, team, i) == stripe.xor_of(before, team, i, [team], rounds)
+
+  claim stripe.byte_of(after, team, team, i) == stripe.xor_of(after, team, i, [team], rounds)
+
+  prove layout.slot_of(stripe.league, team, team) == 0
+  prove every round in 0..rounds {
+    round == team or stripe.byte_of(after, team, round, i) == stripe.byte_of(before, team, round, i)
+  }
+
+  same_xor(stripe, after, before, team, i, [team], [team], rounds)
+}
