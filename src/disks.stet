@@ -134,6 +134,7 @@ pub fn DiskArray.plan(self) -> List<Step> {
   claim if succeeds {
     zigzag.is_possible(@league, @lost_disks(), result)
       and zigzag.is_complete(@league, @lost_disks(), result)
+      and zigzag.never_repeats(@league, result)
   }
 
   lost_disks = @lost_disks()

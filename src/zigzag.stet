@@ -20,7 +20,9 @@ pub fn plan(league: League, lost: [Round]) -> List<Step>? {
   claim terminates
   claim (result is none) == (lost.size > 2)
   claim if result is some(steps) {
-    is_possible(league, lost, steps) and is_complete(league, lost, steps)
+    is_possible(league, lost, steps)
+      and is_complete(league, lost, steps)
+      and never_repeats(league, steps)
   }
 
   match lost {
@@ -50,6 +52,11 @@ pub spec fn is_complete(league: League, lost: [Round], steps: [Step]) -> Bool {
   }
 }
 
+// No block is restored twice. A rebuild keeps running sums, so it would get the second one wrong.
+pub spec fn never_repeats(league: League, steps: [Step]) -> Bool {
+  every at, step in steps { not is_whole(league, steps, at, step.team, step.round) }
+}
+
 // Whether a team lacks nothing from a lost round, once the first `done` steps have been taken.
 pub spec fn is_whole(league: League, steps: [Step], done: Int, team: Team, round: Round) -> Bool {
   round < league.round_count()
@@ -63,10 +70,16 @@ pub spec fn is_whole(league: League, steps: [Step], done: Int, team: Team, round
 fn plan_one(league: League, round: Round) -> List<Step> {
   require round < league.round_count()
   claim is_possible(league, [round], result) and is_complete(league, [round], result)
+  claim never_repeats(league, result)
 
   var steps = List<Step>()
   for team in 0..league.member_count() {
     invariant every earlier in 0..team { is_whole(league, steps, steps.size, earlier, round) }
+    invariant every step in steps {
+      step.round == round and step.team < team and step.team < league.opponent(step.team, round)
+    }
+
+    invariant never_repeats(league, steps)
 
     if league.has_block(team, round) and team < league.opponent(team, round) {
       steps.push(Step { team, round })
@@ -80,6 +93,7 @@ fn plan_two(league: League, rounds: RoundPair) -> List<Step> {
   require rounds.is_in(league)
   claim is_possible(league, [rounds.first, rounds.second], result)
   claim is_complete(league, [rounds.first, rounds.second], result)
+  claim never_repeats(league, result)
 
   order = cycle.teams(league, rounds)
   start = order.find(league.second_guest()) else panic("the cycle has every team")
@@ -98,5 +112,6 @@ fn plan_two(league: League, rounds: RoundPair) -> List<Step> {
   }
 
   proof arms_are_a_rescue(league, rounds, order, start, steps)
+  proof arms_never_meet(league, rounds, order, start, steps)
   steps
 }

@@ -100,3 +100,53 @@ proof fn arms_are_a_rescue(
     }
   }
 }
+
+// The place in the cycle of the member that takes this step.
+spec fn place_of(prime: Int, start: Int, at: Int) -> Int {
+  if start + 1 + at <= prime { start + 1 + at } else { prime - 1 - at }
+}
+
+// A member restores its match with the next team along its arm, whose turn hasn't come yet.
+proof fn earlier_step_differs(
+  league: League,
+  rounds: RoundPair,
+  order: [Team],
+  start: Int,
+  steps: [Step],
+  earlier: Int,
+  at: Int,
+) {
+  require are_arms(league, rounds, order, start, steps), 0 <= earlier < at < steps.size
+  claim steps[earlier].team != steps[at].team
+  claim steps[earlier].team != league.opponent(steps[at].team, steps[at].round)
+
+  place = place_of(league.prime, start, at)
+  earlier_place = place_of(league.prime, start, earlier)
+  next = if place < start { place - 1 } else if place < league.prime { place + 1 } else { 0 }
+  member_takes_turn(league, rounds, order, start, steps, place)
+  member_takes_turn(league, rounds, order, start, steps, earlier_place)
+  prove league.opponent(order[place - 1], rounds.after(place - 1)) == order[place]
+  prove league.opponent(steps[at].team, steps[at].round) == order[next]
+  prove order[earlier_place] != order[next] and order[earlier_place] != order[place]
+}
+
+proof fn arms_never_meet(
+  league: League,
+  rounds: RoundPair,
+  order: [Team],
+  start: Int,
+  steps: [Step],
+) {
+  require are_arms(league, rounds, order, start, steps)
+  claim never_repeats(league, steps)
+
+  arms_are_a_rescue(league, rounds, order, start, steps)
+  prove every at in 0..steps.size {
+    every earlier in 0..at {
+      steps[earlier].team != steps[at].team
+        and steps[earlier].team != league.opponent(steps[at].team, steps[at].round)
+    }
+  } by {
+    earlier_step_differs(league, rounds, order, start, steps, earlier, at)
+  }
+}
