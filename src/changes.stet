@@ -1,5 +1,5 @@
 // The changes that are made to every stripe of an array.
-import ./league { Round }
+import ./league { League, Round }
 import ./source { Source }
 import ./stripe { Stripe }
 import ./striping { Change }
@@ -20,6 +20,7 @@ pub Wipe is Change {
 pub data Rebuild { lost: [Round], plan: [Step] }
 
 pub Rebuild is Change {
+  spec fn suits(self, league: League) -> Bool { zigzag.is_rescue(league, @lost, @plan) }
   fn apply(self, stripe: Stripe, edit bytes: [u8]) { stripe.rebuild(edit bytes, @lost, @plan) }
 }
 

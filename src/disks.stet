@@ -131,11 +131,7 @@ pub fn DiskArray.lost_by(self, team: Team) -> List<Round> {
 pub fn DiskArray.plan(self) -> List<Step> {
   claim fails == (@lost_disks().size > 2)
   claim if fails Unrecoverable { lost_disks } { lost_disks == @lost_disks() }
-  claim if succeeds {
-    zigzag.is_possible(@league, @lost_disks(), result)
-      and zigzag.is_complete(@league, @lost_disks(), result)
-      and zigzag.never_repeats(@league, result)
-  }
+  claim if succeeds { zigzag.is_rescue(@league, @lost_disks(), result) }
 
   lost_disks = @lost_disks()
 

@@ -2,13 +2,13 @@
 //
 // A stripe has the same few bytes of every block, so it's a small array of its own, which one core
 // can work on. Its bytes are each disk's slots in turn.
-part stripe_rules, proofs/stripe
+part stripe_rules, proofs/stripe, proofs/rebuild
 
 import ./blocks { byte_in, lies_between, swap_last }
 import ./layout
 import ./league { League, Round, Team }
 import ./source { Source }
-import ./tally { Tally, share, xor_into }
+import ./tally { Tally, share, xor_into, xor_into_block }
 import ./zigzag { Step }
 
 // It has `width` bytes of each block, and its data is the array's contents from `start` on.
@@ -162,18 +162,91 @@ pub fn Stripe.wipe(self, edit bytes: [u8], round: Round) {
 
 // Follows a plan for the lost disks, without reading them.
 pub fn Stripe.rebuild(self, edit bytes: [u8], lost: [Round], plan: [Step]) {
+  require bytes.size == layout.block_count(@league) * @width
+  proved require zigzag.is_rescue(@league, lost, plan)
+  claim @is_rebuilt(old bytes, bytes, lost)
+
   var tally = Tally(@league, @width)
   for round in 0..@league.round_count() {
-    if not lost.has(round) { tally.add_disk(round, disk_in(bytes, self, round)) }
+    invariant @is_tallied(tally, bytes, lost, round)
+
+    if not lost.has(round) { @tally_disk(edit tally, bytes, round) }
   }
 
   // A member's blocks XOR to zero, so the sum of those it has is the sum of those it lacks.
   var lacking = tally.into_sums()
-  for step in plan {
-    edit block = block_in(edit bytes, self, step.team, step.round)
-    block.copy_from(lacking.chunk(step.team, @width))
-    opponent = @league.opponent(step.team, step.round)
-    if @league.is_member(opponent) { xor_into(edit lacking.chunk(opponent, @width), block) }
+  spec smashed = bytes
+  prove every written: List<u8> {
+    if @could_have_been(written, smashed, lost) {
+      every team in 0..@league.member_count() {
+        every i in 0..@width {
+          @is_on_course(written, bytes, lacking, lost, plan, 0, team, i)
+        }
+      }
+    }
+  } by {
+    prove every team in 0..@league.member_count() {
+      every i in 0..@width {
+        @is_on_course(written, bytes, lacking, lost, plan, 0, team, i)
+      }
+    } by {
+      starts_on_course(self, written, bytes, lacking, lost, plan, team, i)
+    }
+  }
+
+  for done, step in plan {
+    invariant @is_rebuilding(smashed, bytes, lacking, lost, plan, done)
+
+    spec before = bytes
+    spec lacked = lacking
+    @take_step(edit bytes, edit lacking, step)
+    proof keeps_rebuilding(self, smashed, before, bytes, lacked, lacking, lost, plan, done)
+  }
+
+  prove every written: List<u8> {
+    if @could_have_been(written, smashed, lost) { bytes == written }
+  } by {
+    course_ends(self, written, bytes, lacking, lost, plan)
+  }
+}
+
+inline fn Stripe.take_step(self, edit bytes: [u8], edit lacking: [u8], step: Step) {
+  proved require step.round < @league.round_count(), @league.has_block(step.team, step.round)
+  claim every team in 0..@league.member_count() {
+    every i in 0..@width {
+      @took_step(step, old bytes, bytes, old lacking, lacking, team, i)
+    }
+  }
+
+  spec before = bytes
+  spec lacked = lacking
+  @put_block(edit bytes, step.team, step.round, lacking.chunk(step.team, @width))
+  prove every i in 0..@width {
+    @cell(bytes, step.round, layout.slot_of(@league, step.team, step.round), i)
+      == byte_in(lacked, @width, step.team, i)
+  }
+
+  opponent = @league.opponent(step.team, step.round)
+  if @league.is_member(opponent) {
+    block = block_in(bytes, self, step.team, step.round)
+    prove every i in 0..@width {
+      block[i] == @cell(bytes, step.round, layout.slot_of(@league, step.team, step.round), i)
+    }
+
+    xor_into_block(edit lacking, @width, opponent, block)
+  }
+
+  prove every team in 0..@league.member_count() {
+    every i in 0..@width { @took_step(step, before, bytes, lacked, lacking, team, i) }
+  } by {
+    prove every round in 0..@league.round_count() {
+      @byte_of(bytes, team, round, i)
+        == if round == step.round and (team == step.team or team == opponent) {
+          byte_in(lacked, @width, step.team, i)
+        } else {
+          @byte_of(before, team, round, i)
+        }
+    }
   }
 }
 

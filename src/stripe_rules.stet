@@ -61,3 +61,27 @@ pub spec fn Stripe.holds_up_to(self, bytes: [u8], contents: [u8], end: Int) -> B
     bytes.get(@position_of(offset)) == contents[@start + offset]
   }
 }
+
+// Whether two versions of a stripe are the same on every disk that isn't lost.
+pub spec fn Stripe.agree_outside(self, a: [u8], b: [u8], lost: [Round]) -> Bool {
+  every round in 0..@league.round_count() {
+    every slot in 0..layout.slots_per_disk(@league) {
+      every i in 0..@width {
+        lost.has(round) or @cell(a, round, slot, i) == @cell(b, round, slot, i)
+      }
+    }
+  }
+}
+
+// Whatever was written, with the right parity, comes back if the survivors still have their part of
+// it. It doesn't matter what the lost disks hold.
+pub spec fn Stripe.is_rebuilt(self, before: [u8], after: [u8], lost: [Round]) -> Bool {
+  opaque
+  every written: List<u8> {
+    if written.size == @size()
+        and @has_right_parity(written)
+        and @agree_outside(written, before, lost) {
+      after == written
+    }
+  }
+}

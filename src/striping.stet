@@ -35,9 +35,16 @@ fn stripe_at(league: League, offset: Int, size: Size) -> Stripe {
 }
 
 // A change that's made to each stripe by itself.
-pub trait Change { pure apply(self, stripe: Stripe, edit bytes: [u8]) }
+pub trait Change {
+  spec suits(self, _league: League) -> Bool { true }
+
+  pure apply(self, stripe: Stripe, edit bytes: [u8])
+    proved require @suits(stripe.league)
+}
 
 pub fn change_each<C: Change>(league: League, edit all: [u8], change: C) {
+  proved require change.suits(league)
+
   batch_count = all.size.ceil_div(max_batch_size).round_up(batch_multiple)
   batch_size = all.size.ceil_div(batch_count).round_up(stripe_size(league))
   parallel.each_index(all.size.ceil_div(batch_size), number => {
@@ -47,6 +54,8 @@ pub fn change_each<C: Change>(league: League, edit all: [u8], change: C) {
 
 // The batch is the array's bytes from `offset` on.
 fn change_batch<C: Change>(league: League, offset: Int, edit batch: [u8], change: C) {
+  proved require change.suits(league)
+
   size = stripe_size(league)
   for number in 0..batch.size.ceil_div(size) {
     edit bytes = batch.chunk_up_to(number, size)

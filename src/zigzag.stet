@@ -19,11 +19,7 @@ pub fn plan(league: League, lost: [Round]) -> List<Step>? {
   claim never panics
   claim terminates
   claim (result is none) == (lost.size > 2)
-  claim if result is some(steps) {
-    is_possible(league, lost, steps)
-      and is_complete(league, lost, steps)
-      and never_repeats(league, steps)
-  }
+  claim if result is some(steps) { is_rescue(league, lost, steps) }
 
   match lost {
     [] => List<Step>()
@@ -31,6 +27,12 @@ pub fn plan(league: League, lost: [Round]) -> List<Step>? {
     [first, second] => plan_two(league, RoundPair { first, second })
     else => none
   }
+}
+
+pub spec fn is_rescue(league: League, lost: [Round], steps: [Step]) -> Bool {
+  is_possible(league, lost, steps)
+    and is_complete(league, lost, steps)
+    and never_repeats(league, steps)
 }
 
 // Each step writes a lost block, and reads only blocks that survived or were restored before it.

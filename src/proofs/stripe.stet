@@ -198,9 +198,8 @@ proof fn same_xor(
   end: Int,
 ) {
   require every round in 0..end {
-    out_of_a.has(round) == out_of_b.has(round)
-      and (out_of_a.has(round)
-        or stripe.byte_of(a, team, round, i) == stripe.byte_of(b, team, round, i))
+    (if out_of_a.has(round) { 0 } else { stripe.byte_of(a, team, round, i) })
+      == if out_of_b.has(round) { 0 } else { stripe.byte_of(b, team, round, i) }
   }
 
   claim stripe.xor_of(a, team, i, out_of_a, end) == stripe.xor_of(b, team, i, out_of_b, end)
