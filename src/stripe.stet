@@ -156,8 +156,21 @@ inline fn Stripe.put_block(self, edit bytes: [u8], team: Team, disk: Round, bloc
   }
 }
 
-pub fn Stripe.wipe(self, edit bytes: [u8], round: Round) {
-  disk_in(edit bytes, self, round).fill(0)
+pub fn Stripe.wipe(self, edit bytes: [u8], disk: Round) {
+  claim @is_wiped(old bytes, bytes, disk)
+
+  spec before = bytes
+  disk_in(edit bytes, self, disk).fill(0)
+  prove every round in 0..@league.round_count() {
+    every slot in 0..layout.slots_per_disk(@league) {
+      every i in 0..@width {
+        @cell(bytes, round, slot, i)
+          == if round == disk { 0 } else { @cell(before, round, slot, i) }
+      }
+    }
+  } by {
+    zeros_wipe(self, before, bytes, disk, round, slot, i)
+  }
 }
 
 // Follows a plan for the lost disks, without reading them.
@@ -252,14 +265,22 @@ inline fn Stripe.take_step(self, edit bytes: [u8], edit lacking: [u8], step: Ste
 
 // Works out a team's block as the XOR of its others.
 pub fn Stripe.restore(self, edit bytes: [u8], step: Step) {
+  require step.round < @league.round_count(), @league.has_block(step.team, step.round)
+  claim @is_restored(old bytes, bytes, step)
+
   var sum = List.filled(@width, u8(0))
   for round in 0..@league.round_count() {
+    invariant sum.size == @width
+    invariant every i in 0..@width { sum[i] == @xor_of(bytes, step.team, i, [step.round], round) }
+
     if round != step.round and @league.has_block(step.team, round) {
-      xor_into(edit sum, block_in(bytes, self, step.team, round))
+      block = block_in(bytes, self, step.team, round)
+      prove every i in 0..@width { block[i] == @byte_of(bytes, step.team, round, i) }
+      xor_into(edit sum, block)
     }
   }
 
-  block_in(edit bytes, self, step.team, step.round).copy_from(sum)
+  @put_block(edit bytes, step.team, step.round, sum)
 }
 
 // Compares every byte with the original, and works out the parity afresh, in one pass.

@@ -85,3 +85,33 @@ pub spec fn Stripe.is_rebuilt(self, before: [u8], after: [u8], lost: [Round]) ->
     }
   }
 }
+
+// Nothing is left of one disk, and the others are as they were.
+pub spec fn Stripe.is_wiped(self, before: [u8], after: [u8], disk: Round) -> Bool {
+  every round in 0..@league.round_count() {
+    every slot in 0..layout.slots_per_disk(@league) {
+      every i in 0..@width {
+        @cell(after, round, slot, i)
+          == if round == disk { 0 } else { @cell(before, round, slot, i) }
+      }
+    }
+  }
+}
+
+// The step's block is the XOR of its team's others, and the rest are as they were.
+pub spec fn Stripe.is_restored(self, before: [u8], after: [u8], step: Step) -> Bool {
+  step.round < @league.round_count()
+    and @league.has_block(step.team, step.round)
+    and every round in 0..@league.round_count() {
+      every slot in 0..layout.slots_per_disk(@league) {
+        every i in 0..@width {
+          @cell(after, round, slot, i)
+            == if round == step.round and slot == layout.slot_of(@league, step.team, step.round) {
+              @xor_of(before, step.team, i, [step.round], @league.round_count())
+            } else {
+              @cell(before, round, slot, i)
+            }
+        }
+      }
+    }
+}

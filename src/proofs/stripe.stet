@@ -386,3 +386,26 @@ proof fn sums_are_parity(
 
   same_xor(stripe, after, before, team, i, [team], [team], rounds)
 }
+
+proof fn zeros_wipe(
+  stripe: Stripe,
+  before: [u8],
+  after: [u8],
+  disk: Round,
+  round: Int,
+  slot: Int,
+  i: Int,
+) {
+  spec from = stripe.disk_start(disk)
+  spec to = stripe.disk_start(disk + 1)
+
+  require differ_within(before, after, from, to),
+    every at in 0..after.size { not (from <= at < to) or after[at] == 0 }
+  require 0 <= slot < layout.slots_per_disk(stripe.league), 0 <= i < stripe.width
+
+  claim stripe.cell(after, round, slot, i)
+    == if round == disk { 0 } else { stripe.cell(before, round, slot, i) }
+
+  cell_lies_on_its_disk(stripe, round, slot, i, disk)
+  cell_lies_on_its_disk(stripe, round, slot, i, disk + 1)
+}
