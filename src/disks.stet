@@ -5,7 +5,7 @@ import ./changes { Rebuild, Restore, Wipe, Write }
 import ./layout
 import ./league { League, Round, Team }
 import ./source { Source }
-import ./stripe { Audit, block_in }
+import ./stripe { Audit }
 import ./striping
 import ./zigzag { Step }
 
@@ -196,9 +196,7 @@ pub fn DiskArray.audit<S: Source + Copy>(self, original: S) -> Audit? {
 // Returns none if the block is lost.
 pub fn DiskArray.block(self, team: Team, round: Round) -> List<u8>? {
   if @is_lost(team, round) { return none }
-  striping
-    .map_each(@league, @bytes, (stripe, bytes) => copy block_in(bytes, stripe, team, round))
-    .flatten()
+  striping.block(@league, @bytes, team, round)
 }
 
 fn DiskArray.all_rounds(self) -> List<Round> {

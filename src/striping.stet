@@ -4,9 +4,9 @@ part striping_rules, proofs/striping
 import parallel
 import ./blocks { lies_between }
 import ./layout
-import ./league { League }
+import ./league { League, Round, Team }
 import ./source { Source }
-import ./stripe { Audit, Stripe }
+import ./stripe { Audit, Stripe, block_in }
 import ./tally { line_size }
 
 // A stripe's parity takes up to this much, so that its tally stays in the nearest cache.
@@ -28,38 +28,97 @@ pub fn stripe_width(league: League) -> Size {
 
 pub fn stripe_size(league: League) -> Size { layout.block_count(league) * stripe_width(league) }
 
-// Describes the stripe that has these bytes of the array.
-fn stripe_at(league: League, offset: Int, size: Size) -> Stripe {
-  blocks = layout.block_count(league)
-  Stripe { league, width: size / blocks, start: offset / blocks * layout.data_block_count(league) }
+// Describes one of the stripes of an array of `total` bytes.
+fn stripe_at(league: League, total: Size, number: Int) -> Stripe {
+  proved require is_even(league, total), 0 <= number < stripe_count(league, total)
+  claim result == stripe_of(league, total, number)
+
+  proof stripe_fits(league, total, number)
+  before = number * stripe_width(league)
+  width = min(stripe_width(league), total / layout.block_count(league) - before)
+  Stripe { league, width, start: before * layout.data_block_count(league) }
 }
 
 // A change that's made to each stripe by itself.
 pub trait Change {
   spec suits(self, _league: League) -> Bool { true }
 
+  // What the change does to a stripe.
+  spec is_made(self, stripe: Stripe, before: [u8], after: [u8]) -> Bool
+
   pure apply(self, stripe: Stripe, edit bytes: [u8])
     proved require @suits(stripe.league)
+    claim @is_made(stripe, old bytes, bytes)
 }
 
+// However the stripes are batched, the change is made to each of them, and nothing else happens to
+// it.
 pub fn change_each<C: Change>(league: League, edit all: [u8], change: C) {
-  proved require change.suits(league)
+  proved require change.suits(league), is_even(league, all.size)
+  claim every number in 0..stripe_count(league, all.size) {
+    change.is_made(
+      stripe_of(league, all.size, number),
+      bytes_of(league, old all, number),
+      bytes_of(league, all, number),
+    )
+  }
 
-  batch_count = all.size.ceil_div(max_batch_size).round_up(batch_multiple)
-  batch_size = all.size.ceil_div(batch_count).round_up(stripe_size(league))
-  parallel.each_index(all.size.ceil_div(batch_size), number => {
-    change_batch(league, number * batch_size, edit all.chunk_up_to(number, batch_size), change)
+  total = all.size
+  batch_count = total.ceil_div(max_batch_size).round_up(batch_multiple)
+  per_batch = total.ceil_div(batch_count).ceil_div(stripe_size(league))
+  batch_size = per_batch * stripe_size(league)
+  spec original = all
+  batches = total.ceil_div(batch_size)
+  parallel.each_index(batches, number => {
+    invariant is_under_way(change, league, total, 0, original, all, number * per_batch)
+
+    spec before = all
+    change_batch(
+      league,
+      total,
+      number * per_batch,
+      per_batch,
+      edit all.chunk_up_to(number, batch_size),
+      change,
+    )
+    proof batch_goes_on(change, league, original, before, all, number * per_batch, per_batch)
   })
+
+  proof batches_cover(change, league, original, all, batches * per_batch)
 }
 
-// The batch is the array's bytes from `offset` on.
-fn change_batch<C: Change>(league: League, offset: Int, edit batch: [u8], change: C) {
-  proved require change.suits(league)
+// The batch has up to `count` stripes from `first` on, in an array of `total` bytes.
+fn change_batch<C: Change>(
+  league: League,
+  total: Size,
+  first: Size,
+  count: Size,
+  edit batch: [u8],
+  change: C,
+) {
+  proved require change.suits(league), is_even(league, total)
+  proved require batch.size == min(count * stripe_size(league), total - first * stripe_size(league))
+  claim is_under_way(
+    change,
+    league,
+    total,
+    first,
+    old batch,
+    batch,
+    stripe_count(league, batch.size),
+  )
 
   size = stripe_size(league)
-  for number in 0..batch.size.ceil_div(size) {
-    edit bytes = batch.chunk_up_to(number, size)
-    change.apply(stripe_at(league, offset + number * size, bytes.size), edit bytes)
+  spec original = batch
+  stripes = batch.size.ceil_div(size)
+  prove stripes == stripe_count(league, batch.size)
+  for number in 0..stripes {
+    invariant is_under_way(change, league, total, first, original, batch, number)
+
+    spec before = batch
+    proof batch_fits(league, total, first, count, number)
+    change.apply(stripe_at(league, total, first + number), edit batch.chunk_up_to(number, size))
+    proof stripe_goes_on(change, league, total, first, original, before, batch, number)
   }
 }
 
@@ -101,22 +160,45 @@ fn audit_stripe<S: Source + Copy>(league: League, all: [u8], original: S, number
 
   proof {
     stripe_fits(league, all.size, number)
-    stripe_is_found(league, all.size, number)
     data_fits(league, all.size, contents.size, number)
   }
 
   bytes = all.chunk_up_to(number, stripe_size(league))
   prove bytes == bytes_of(league, all, number)
-  found = stripe_at(league, number * stripe_size(league), bytes.size)
-  prove found == stripe
-  found.audit(bytes, original)
+  stripe_at(league, all.size, number).audit(bytes, original)
 }
 
-// Calls `f` with each stripe and its bytes.
-pub inline fn map_each<T>(league: League, all: [u8], f: pure fn(Stripe, [u8]) -> T) -> List<T> {
-  size = stripe_size(league)
-  parallel.filled_by(all.size.ceil_div(size), number => {
-    bytes = all.chunk_up_to(number, size)
-    f(stripe_at(league, number * size, bytes.size), bytes)
-  })
+// Gathers a team's block from every stripe.
+pub fn block(league: League, all: [u8], team: Team, round: Round) -> List<u8> {
+  require round < league.round_count(), league.has_block(team, round)
+  proved require is_even(league, all.size)
+  claim is_block(league, all, team, round, result)
+
+  width = stripe_width(league)
+  count = all.size.ceil_div(stripe_size(league))
+  prove count == stripe_count(league, all.size)
+  var gathered = List<u8>()
+  for number in 0..count {
+    invariant gathered.size == min(number * width, all.size / layout.block_count(league))
+    invariant every at, byte in gathered { byte == block_byte(league, all, team, round, at) }
+
+    proof stripe_fits(league, all.size, number)
+    proof columns_of(league, all.size, number)
+    stripe = stripe_at(league, all.size, number)
+    bytes = all.chunk_up_to(number, stripe_size(league))
+    prove identical(bytes, bytes_of(league, all, number))
+    piece = block_in(bytes, stripe, team, round)
+    prove every i in 0..stripe.width { piece[i] == stripe.byte_of(bytes, team, round, i) }
+    prove every at in number * width..number * width + stripe.width {
+      piece[at - number * width] == block_byte(league, all, team, round, at)
+    } by {
+      prove at / width == number
+      prove at % width == at - number * width
+    }
+
+    gathered.extend(piece)
+  }
+
+  proof columns_of(league, all.size, count)
+  gathered
 }

@@ -52,3 +52,16 @@ pub spec fn has_right_parity(league: League, all: [u8]) -> Bool {
     stripe_of(league, all.size, number).has_right_parity(bytes_of(league, all, number))
   }
 }
+
+// A byte of a team's block, which runs on from each stripe to the next.
+pub spec fn block_byte(league: League, all: [u8], team: Team, round: Round, at: Int) -> u8 {
+  opaque
+  number = at / stripe_width(league)
+  stripe_of(league, all.size, number)
+    .byte_of(bytes_of(league, all, number), team, round, at % stripe_width(league))
+}
+
+pub spec fn is_block(league: League, all: [u8], team: Team, round: Round, block: [u8]) -> Bool {
+  block.size == all.size / layout.block_count(league)
+    and every at, byte in block { byte == block_byte(league, all, team, round, at) }
+}

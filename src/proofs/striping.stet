@@ -34,21 +34,6 @@ pub proof fn stripe_fits(league: League, size: Int, number: Int) {
   lies_between(layout.block_count(league), stripe_width(league), 0, 0, columns - before)
 }
 
-// The code finds the stripe that the rules describe.
-proof fn stripe_is_found(league: League, size: Int, number: Int) {
-  require is_even(league, size), 0 <= number < stripe_count(league, size)
-
-  spec stripe = stripe_of(league, size, number)
-  spec from = number * stripe_size(league)
-  spec blocks = layout.block_count(league)
-  claim stripe.width == min(stripe_size(league), size - from) / blocks
-  claim stripe.start == from / blocks * layout.data_block_count(league)
-
-  stripe_fits(league, size, number)
-  prove from / blocks == number * stripe_width(league)
-  prove stripe.size() / blocks == stripe.width
-}
-
 // A stripe's data is the contents from its start up to the next one's, or to their end.
 pub proof fn data_fits(league: League, size: Int, data_size: Int, number: Int) {
   require is_even(league, size), 0 <= number < stripe_count(league, size), 0 <= data_size
@@ -140,4 +125,159 @@ pub proof fn stripes_hold_all(league: League, all: [u8], contents: [u8]) {
       )
     }
   }
+}
+
+// Whether the first `done` stripes of a batch have been changed, and the rest of it hasn't. The
+// batch begins with stripe `first` of an array of `size` bytes.
+spec fn is_under_way<C: Change>(
+  change: C,
+  league: League,
+  size: Int,
+  first: Int,
+  before: [u8],
+  after: [u8],
+  done: Int,
+) -> Bool {
+  before.size == after.size
+    and (every number in 0..min(done, stripe_count(league, before.size)) {
+      change.is_made(
+        stripe_of(league, size, first + number),
+        bytes_of(league, before, number),
+        bytes_of(league, after, number),
+      )
+    })
+    and every at in 0..before.size { at < done * stripe_size(league) or before[at] == after[at] }
+}
+
+proof fn earlier_stripe_stays(league: League, a: [u8], b: [u8], number: Int, done: Int) {
+  require a.size == b.size, 0 <= number < done
+  require every at in 0..min(done * stripe_size(league), a.size) { a[at] == b[at] }
+  claim identical(bytes_of(league, a, number), bytes_of(league, b, number))
+
+  mul_monotonic(number + 1, done, stripe_size(league))
+}
+
+proof fn stripe_of_batch(league: League, all: [u8], first: Int, count: Int, number: Int) {
+  spec from = first * stripe_size(league)
+  spec to = min((first + count) * stripe_size(league), all.size)
+
+  require 0 <= from <= to, first <= number < min(first + count, stripe_count(league, all.size))
+
+  claim number - first < stripe_count(league, to - from)
+  claim identical(bytes_of(league, all[from..to], number - first), bytes_of(league, all, number))
+
+  mul_monotonic(first, number, stripe_size(league))
+  mul_monotonic(number + 1, first + count, stripe_size(league))
+  mul_monotonic(number, stripe_count(league, all.size) - 1, stripe_size(league))
+  lies_between(stripe_size(league), number - first, 0, 0, stripe_count(league, to - from))
+}
+
+// A batch of `count` stripes takes the change that much further.
+proof fn batch_goes_on<C: Change>(
+  change: C,
+  league: League,
+  original: [u8],
+  before: [u8],
+  after: [u8],
+  first: Int,
+  count: Int,
+) {
+  spec size = original.size
+  spec from = first * stripe_size(league)
+  spec to = min((first + count) * stripe_size(league), size)
+
+  require 0 <= first, 0 <= count, 0 <= from <= to, after.size == size
+  require is_under_way(change, league, size, 0, original, before, first)
+  require every at in 0..size { from <= at < to or before[at] == after[at] }
+  require is_under_way(
+    change,
+    league,
+    size,
+    first,
+    before[from..to],
+    after[from..to],
+    stripe_count(league, to - from),
+  )
+
+  claim is_under_way(change, league, size, 0, original, after, first + count)
+
+  prove identical(before[from..to], original[from..to])
+  prove every number in 0..min(first + count, stripe_count(league, size)) {
+    change.is_made(
+      stripe_of(league, size, number),
+      bytes_of(league, original, number),
+      bytes_of(league, after, number),
+    )
+  } by {
+    if number < first {
+      earlier_stripe_stays(league, before, after, number, first)
+    } else {
+      stripe_of_batch(league, original, first, count, number)
+      stripe_of_batch(league, after, first, count, number)
+      prove change.is_made(
+        stripe_of(league, size, first + (number - first)),
+        bytes_of(league, before[from..to], number - first),
+        bytes_of(league, after[from..to], number - first),
+      )
+    }
+  }
+}
+
+proof fn stripe_goes_on<C: Change>(
+  change: C,
+  league: League,
+  size: Int,
+  first: Int,
+  original: [u8],
+  before: [u8],
+  after: [u8],
+  done: Int,
+) {
+  spec from = done * stripe_size(league)
+  spec to = min(from + stripe_size(league), original.size)
+
+  require 0 <= done, 0 <= from <= to, after.size == original.size
+  require is_under_way(change, league, size, first, original, before, done)
+  require every at in 0..after.size { from <= at < to or before[at] == after[at] }
+  require change.is_made(stripe_of(league, size, first + done), before[from..to], after[from..to])
+
+  claim is_under_way(change, league, size, first, original, after, done + 1)
+
+  prove identical(before[from..to], bytes_of(league, original, done))
+  prove identical(after[from..to], bytes_of(league, after, done))
+  prove every number in 0..done {
+    identical(bytes_of(league, before, number), bytes_of(league, after, number))
+  } by {
+    earlier_stripe_stays(league, before, after, number, done)
+  }
+}
+
+// A batch's stripes are whole ones of the array.
+proof fn batch_fits(league: League, size: Int, first: Int, count: Int, number: Int) {
+  spec batch_size = min(count * stripe_size(league), size - first * stripe_size(league))
+
+  require 0 <= first, 0 <= number < stripe_count(league, batch_size)
+
+  claim first + number < stripe_count(league, size)
+  claim min(stripe_size(league), batch_size - number * stripe_size(league))
+    == min(stripe_size(league), size - (first + number) * stripe_size(league))
+
+  mul_monotonic(number, stripe_count(league, batch_size) - 1, stripe_size(league))
+  lies_between(stripe_size(league), number, 0, 0, count)
+  mul_monotonic(number + 1, count, stripe_size(league))
+  lies_between(stripe_size(league), first + number, 0, 0, stripe_count(league, size))
+}
+
+proof fn batches_cover<C: Change>(change: C, league: League, before: [u8], after: [u8], done: Int) {
+  require is_under_way(change, league, before.size, 0, before, after, done),
+    before.size <= done * stripe_size(league)
+  claim every number in 0..stripe_count(league, before.size) {
+    change.is_made(
+      stripe_of(league, before.size, number),
+      bytes_of(league, before, number),
+      bytes_of(league, after, number),
+    )
+  }
+
+  lies_between(stripe_size(league), stripe_count(league, before.size) - 1, 0, 0, done)
 }
