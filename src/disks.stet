@@ -1,12 +1,12 @@
 // The simulated disks. Their bytes are kept in stripes, which are shared out among the cores.
-part proofs/disks
+part disks_rules, proofs/disks
 
 import ./changes { Rebuild, Restore, Wipe, Write }
 import ./layout
 import ./league { League, Round, Team }
 import ./source { Source }
-import ./stripe { Audit }
-import ./striping
+import ./stripe { Audit, Stripe, others_give_block, same_xor }
+import ./striping { stripe_bytes, stripe_count, stripe_of }
 import ./zigzag { Step }
 
 type Disk { lost_slots: Set<Int> = Set() }
@@ -19,6 +19,10 @@ pub type DiskArray {
   pub readonly stored_size: Size,
   disks: List<Disk>,
   bytes: List<u8>,  // Each stripe in turn.
+
+  // Only proofs can read these two, and they take no room, so a rescue can't copy from them.
+  pub readonly contents: ProofOnly<List<u8>>,
+  written: ProofOnly<List<u8>>,  // What `bytes` was at first.
 }
   claim @block_size == striping.block_size_for(@league, @stored_size)
   claim @bytes.size == layout.block_count(@league) * @block_size
@@ -27,56 +31,31 @@ pub type DiskArray {
   claim every disk in @disks {
     every slot in disk.lost_slots { 0 <= slot < layout.slots_per_disk(@league) }
   }
-
-// Whether a block has been smashed, and not yet restored.
-pub spec fn DiskArray.lacks(self, round: Int, slot: Int) -> Bool {
-  0 <= round < @disks.size and @disks[round].lost_slots.has(slot)
-}
-
-pub spec fn DiskArray.lacks_block(self, team: Team, round: Round) -> Bool {
-  round < @league.round_count()
-    and @league.has_block(team, round)
-    and @lacks(round, layout.slot_of(@league, team, round))
-}
-
-// Whether the step's block is the only one that its team lacks.
-pub spec fn DiskArray.can_restore(self, step: Step) -> Bool {
-  @lacks_block(step.team, step.round) and every round in 0..@league.round_count() {
-    round == step.round or not @lacks_block(step.team, round)
+  claim @contents.size == @stored_size and @written.size == @bytes.size
+  claim striping.holds(@league, @written, @contents)
+    and striping.has_right_parity(@league, @written)
+  claim survivors_are_intact(@league, @disks, @bytes, @written)
+  claim every method {
+    @league == old @league and @contents == old @contents and @written == old @written
   }
-}
-
-// Whether a disk lacks any of its blocks.
-pub spec fn DiskArray.is_damaged(self, round: Int) -> Bool {
-  0 <= round < @disks.size and not @disks[round].lost_slots.is_empty()
-}
-
-pub spec fn DiskArray.is_whole(self) -> Bool {
-  every round in 0..@league.round_count() { not @is_damaged(round) }
-}
-
-// Whether every byte of the contents is on the disks.
-pub spec fn DiskArray.holds(self, contents: [u8]) -> Bool {
-  striping.holds(@league, @bytes, contents)
-}
-
-pub spec fn DiskArray.has_right_parity(self) -> Bool { striping.has_right_parity(@league, @bytes) }
 
 // Deals the contents into equal blocks, a stripe at a time. Zeros pad the end.
 pub fn DiskArray.new<S: Source + Copy>(league: League, contents: S) -> DiskArray {
-  claim result.league == league and result.is_whole()
+  claim result.league == league and result.contents == contents.whole() and result.is_as_new()
 
   block_size = max(contents.size().ceil_div(layout.data_block_count(league)), 1)
-  var array = DiskArray {
+  var bytes = List.filled(layout.block_count(league) * block_size, u8(0))
+  striping.change_each(league, edit bytes, Write { contents })
+  proof striping.stripes_hold_all(league, bytes, contents.whole())
+  DiskArray {
     league,
     block_size,
     stored_size: contents.size(),
     disks: List.filled(league.round_count(), Disk {}),
-    bytes: List.filled(layout.block_count(league) * block_size, 0),
+    written: proof_only(bytes),
+    contents: proof_only(contents.whole()),
+    bytes,
   }
-
-  striping.change_each(league, edit array.bytes, Write { contents })
-  array
 }
 
 // Wipes a disk, so that nothing is left of what it held.
@@ -91,8 +70,12 @@ pub fn DiskArray.smash(edit self, round: Round) {
     @is_damaged(disk) == (disk == round or (old self).is_damaged(disk))
   }
 
+  claim @is_blank(round)
+
+  spec before = self
   @disks[round].lost_slots = Set.of(List.filled_by(layout.slots_per_disk(@league), slot => slot))
   striping.change_each(@league, edit @bytes, Wipe { round })
+  proof wiping_spares_survivors(before, @disks, @bytes, round)
 }
 
 pub fn DiskArray.smash_all(edit self, rounds: [Round]) {
@@ -125,7 +108,12 @@ pub fn DiskArray.lost_by(self, team: Team) -> List<Round> {
   claim every i in 1..result.size { result[i - 1] < result[i] }
   claim every round: Round { (result == [round]) == @can_restore(Step { team, round }) }
 
-  @all_rounds().filter(round => @league.has_block(team, round) and @is_lost(team, round))
+  lost = @all_rounds().filter(round => @league.has_block(team, round) and @is_lost(team, round))
+  prove every round: Round { (lost == [round]) == @can_restore(Step { team, round }) } by {
+    only_round(self, team, lost, round)
+  }
+
+  lost
 }
 
 pub fn DiskArray.plan(self) -> List<Step> {
@@ -143,14 +131,16 @@ pub fn DiskArray.plan(self) -> List<Step> {
 pub fn DiskArray.rebuild(edit self) {
   claim fails == (old @lost_disks().size > 2)
   claim if fails { identical(self, old self) }
-  claim if succeeds { @is_whole() }
+  claim if succeeds { @is_as_new() }
 
   plan = @plan()
   lost = @lost_disks()
-  striping.change_each(@league, edit @bytes, Rebuild { lost, plan })
   spec smashed = self
+  striping.change_each(@league, edit @bytes, Rebuild { lost, plan })
+  proof rebuilding_brings_all_back(smashed, @bytes, lost)
   for done, step in plan {
-    invariant @league == smashed.league
+    invariant @league == smashed.league and @contents == smashed.contents
+    invariant @written == smashed.written and identical(@bytes, @written)
     invariant every round in 0..@league.round_count() {
       every slot in 0..layout.slots_per_disk(@league) {
         if @lacks(round, slot) {
@@ -159,7 +149,7 @@ pub fn DiskArray.rebuild(edit self) {
       }
     }
 
-    @mark_restored(step)
+    mark_restored(@league, edit @disks, step)
   }
 
   proof plan_reaches_every_slot(@league, lost, plan)
@@ -177,8 +167,10 @@ pub fn DiskArray.restore(edit self, step: Step) {
     }
   }
 
+  spec before = self
   striping.change_each(@league, edit @bytes, Restore { step })
-  @mark_restored(step)
+  mark_restored(@league, edit @disks, step)
+  proof restoring_gives_block_back(before, @disks, @bytes, step)
 }
 
 // Checks the disks against what was written to them. Returns none until all of them are whole.
@@ -195,7 +187,11 @@ pub fn DiskArray.audit<S: Source + Copy>(self, original: S) -> Audit? {
 
 // Returns none if the block is lost.
 pub fn DiskArray.block(self, team: Team, round: Round) -> List<u8>? {
+  claim (result is none) == @lacks_block(team, round)
+  claim if result is some(block) { striping.is_block(@league, @written, team, round, block) }
+
   if @is_lost(team, round) { return none }
+  proof surviving_block_is_intact(self, team, round)
   striping.block(@league, @bytes, team, round)
 }
 
@@ -207,6 +203,6 @@ fn DiskArray.is_lost(self, team: Team, round: Round) -> Bool {
   @disks[round].lost_slots.has(layout.slot_of(@league, team, round))
 }
 
-fn DiskArray.mark_restored(edit self, step: Step) {
-  _ = @disks[step.round].lost_slots.swap_remove(layout.slot_of(@league, step.team, step.round))
+fn mark_restored(league: League, edit disks: [Disk], step: Step) {
+  _ = disks[step.round].lost_slots.swap_remove(layout.slot_of(league, step.team, step.round))
 }

@@ -58,8 +58,8 @@ pub fn change_each<C: Change>(league: League, edit all: [u8], change: C) {
   claim every number in 0..stripe_count(league, all.size) {
     change.is_made(
       stripe_of(league, all.size, number),
-      bytes_of(league, old all, number),
-      bytes_of(league, all, number),
+      stripe_bytes(league, old all, number),
+      stripe_bytes(league, all, number),
     )
   }
 
@@ -139,7 +139,7 @@ pub fn audit<S: Source + Copy>(league: League, all: [u8], original: S) -> Audit 
 
   prove every number in 0..count {
     audits[number].parity_agrees
-      == stripe_of(league, all.size, number).has_right_parity(bytes_of(league, all, number))
+      == stripe_of(league, all.size, number).has_right_parity(stripe_bytes(league, all, number))
   }
 
   proof stripes_hold_all(league, all, contents)
@@ -155,8 +155,8 @@ fn audit_stripe<S: Source + Copy>(league: League, all: [u8], original: S, number
   proved require is_even(league, all.size),
     all.size == layout.block_count(league) * block_size_for(league, contents.size)
   proved require 0 <= number < stripe_count(league, all.size)
-  claim result.is_as_written == stripe.holds(bytes_of(league, all, number), contents)
-  claim result.parity_agrees == stripe.has_right_parity(bytes_of(league, all, number))
+  claim result.is_as_written == stripe.holds(stripe_bytes(league, all, number), contents)
+  claim result.parity_agrees == stripe.has_right_parity(stripe_bytes(league, all, number))
 
   proof {
     stripe_fits(league, all.size, number)
@@ -164,7 +164,7 @@ fn audit_stripe<S: Source + Copy>(league: League, all: [u8], original: S, number
   }
 
   bytes = all.chunk_up_to(number, stripe_size(league))
-  prove bytes == bytes_of(league, all, number)
+  prove bytes == stripe_bytes(league, all, number)
   stripe_at(league, all.size, number).audit(bytes, original)
 }
 
@@ -186,7 +186,7 @@ pub fn block(league: League, all: [u8], team: Team, round: Round) -> List<u8> {
     proof columns_of(league, all.size, number)
     stripe = stripe_at(league, all.size, number)
     bytes = all.chunk_up_to(number, stripe_size(league))
-    prove identical(bytes, bytes_of(league, all, number))
+    prove identical(bytes, stripe_bytes(league, all, number))
     piece = block_in(bytes, stripe, team, round)
     prove every i in 0..stripe.width { piece[i] == stripe.byte_of(bytes, team, round, i) }
     prove every at in number * width..number * width + stripe.width {

@@ -26,7 +26,7 @@ pub spec fn stripe_of(league: League, size: Int, number: Int) -> Stripe {
   }
 }
 
-pub spec fn bytes_of(league: League, all: [u8], number: Int) -> [u8] {
+pub spec fn stripe_bytes(league: League, all: [u8], number: Int) -> [u8] {
   opaque
   from = number * stripe_size(league)
   if 0 <= from <= all.size { all[from..min(from + stripe_size(league), all.size)] } else { [] }
@@ -37,7 +37,7 @@ pub spec fn read_back(league: League, all: [u8], at: Int) -> u8? {
   opaque
   per_stripe = layout.data_block_count(league) * stripe_width(league)
   number = at / per_stripe
-  bytes_of(league, all, number)
+  stripe_bytes(league, all, number)
     .get(stripe_of(league, all.size, number).position_of(at % per_stripe))
 }
 
@@ -49,7 +49,7 @@ pub spec fn holds(league: League, all: [u8], contents: [u8]) -> Bool {
 
 pub spec fn has_right_parity(league: League, all: [u8]) -> Bool {
   every number in 0..stripe_count(league, all.size) {
-    stripe_of(league, all.size, number).has_right_parity(bytes_of(league, all, number))
+    stripe_of(league, all.size, number).has_right_parity(stripe_bytes(league, all, number))
   }
 }
 
@@ -58,7 +58,7 @@ pub spec fn block_byte(league: League, all: [u8], team: Team, round: Round, at: 
   opaque
   number = at / stripe_width(league)
   stripe_of(league, all.size, number)
-    .byte_of(bytes_of(league, all, number), team, round, at % stripe_width(league))
+    .byte_of(stripe_bytes(league, all, number), team, round, at % stripe_width(league))
 }
 
 pub spec fn is_block(league: League, all: [u8], team: Team, round: Round, block: [u8]) -> Bool {

@@ -187,7 +187,7 @@ spec fn Stripe.is_tallied(self, tally: Tally, bytes: [u8], left_out: [Int], end:
 }
 
 // An XOR depends only on the blocks that go into it.
-proof fn same_xor(
+pub proof fn same_xor(
   stripe: Stripe,
   a: [u8],
   b: [u8],

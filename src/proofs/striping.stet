@@ -3,7 +3,7 @@ part of striping
 
 // Both an array's bytes and its data are a whole number of columns, which have a byte of each
 // block.
-proof fn columns_of(league: League, size: Int, number: Int) {
+pub proof fn columns_of(league: League, size: Int, number: Int) {
   require is_even(league, size), 0 <= number
 
   spec columns = size / layout.block_count(league)
@@ -69,7 +69,7 @@ proof fn every_byte_has_a_stripe(league: League, size: Int, data_size: Int, at: 
 }
 
 spec fn stripe_holds(league: League, all: [u8], contents: [u8], number: Int) -> Bool {
-  stripe_of(league, all.size, number).holds(bytes_of(league, all, number), contents)
+  stripe_of(league, all.size, number).holds(stripe_bytes(league, all, number), contents)
 }
 
 proof fn stripe_reads_back(league: League, all: [u8], contents: [u8], number: Int) {
@@ -86,7 +86,8 @@ proof fn stripe_reads_back(league: League, all: [u8], contents: [u8], number: In
   data_fits(league, all.size, contents.size, number)
   stripe = stripe_of(league, all.size, number)
   prove every at in from..from + per_stripe {
-    read_back(league, all, at) == bytes_of(league, all, number).get(stripe.position_of(at - from))
+    read_back(league, all, at)
+      == stripe_bytes(league, all, number).get(stripe.position_of(at - from))
   } by {
     prove at / per_stripe == number
     prove at % per_stripe == at - from
@@ -94,7 +95,7 @@ proof fn stripe_reads_back(league: League, all: [u8], contents: [u8], number: In
 
   prove every offset in 0..per_stripe {
     read_back(league, all, from + offset)
-      == bytes_of(league, all, number).get(stripe.position_of(offset))
+      == stripe_bytes(league, all, number).get(stripe.position_of(offset))
   }
 }
 
@@ -105,7 +106,7 @@ pub proof fn stripes_hold_all(league: League, all: [u8], contents: [u8]) {
 
   spec count = stripe_count(league, all.size)
   claim holds(league, all, contents) == every number in 0..count {
-    stripe_of(league, all.size, number).holds(bytes_of(league, all, number), contents)
+    stripe_of(league, all.size, number).holds(stripe_bytes(league, all, number), contents)
   }
 
   if holds(league, all, contents) {
@@ -142,8 +143,8 @@ spec fn is_under_way<C: Change>(
     and (every number in 0..min(done, stripe_count(league, before.size)) {
       change.is_made(
         stripe_of(league, size, first + number),
-        bytes_of(league, before, number),
-        bytes_of(league, after, number),
+        stripe_bytes(league, before, number),
+        stripe_bytes(league, after, number),
       )
     })
     and every at in 0..before.size { at < done * stripe_size(league) or before[at] == after[at] }
@@ -152,7 +153,7 @@ spec fn is_under_way<C: Change>(
 proof fn earlier_stripe_stays(league: League, a: [u8], b: [u8], number: Int, done: Int) {
   require a.size == b.size, 0 <= number < done
   require every at in 0..min(done * stripe_size(league), a.size) { a[at] == b[at] }
-  claim identical(bytes_of(league, a, number), bytes_of(league, b, number))
+  claim identical(stripe_bytes(league, a, number), stripe_bytes(league, b, number))
 
   mul_monotonic(number + 1, done, stripe_size(league))
 }
@@ -164,7 +165,10 @@ proof fn stripe_of_batch(league: League, all: [u8], first: Int, count: Int, numb
   require 0 <= from <= to, first <= number < min(first + count, stripe_count(league, all.size))
 
   claim number - first < stripe_count(league, to - from)
-  claim identical(bytes_of(league, all[from..to], number - first), bytes_of(league, all, number))
+  claim identical(
+    stripe_bytes(league, all[from..to], number - first),
+    stripe_bytes(league, all, number),
+  )
 
   mul_monotonic(first, number, stripe_size(league))
   mul_monotonic(number + 1, first + count, stripe_size(league))
@@ -205,8 +209,8 @@ proof fn batch_goes_on<C: Change>(
   prove every number in 0..min(first + count, stripe_count(league, size)) {
     change.is_made(
       stripe_of(league, size, number),
-      bytes_of(league, original, number),
-      bytes_of(league, after, number),
+      stripe_bytes(league, original, number),
+      stripe_bytes(league, after, number),
     )
   } by {
     if number < first {
@@ -216,8 +220,8 @@ proof fn batch_goes_on<C: Change>(
       stripe_of_batch(league, after, first, count, number)
       prove change.is_made(
         stripe_of(league, size, first + (number - first)),
-        bytes_of(league, before[from..to], number - first),
-        bytes_of(league, after[from..to], number - first),
+        stripe_bytes(league, before[from..to], number - first),
+        stripe_bytes(league, after[from..to], number - first),
       )
     }
   }
@@ -243,10 +247,10 @@ proof fn stripe_goes_on<C: Change>(
 
   claim is_under_way(change, league, size, first, original, after, done + 1)
 
-  prove identical(before[from..to], bytes_of(league, original, done))
-  prove identical(after[from..to], bytes_of(league, after, done))
+  prove identical(before[from..to], stripe_bytes(league, original, done))
+  prove identical(after[from..to], stripe_bytes(league, after, done))
   prove every number in 0..done {
-    identical(bytes_of(league, before, number), bytes_of(league, after, number))
+    identical(stripe_bytes(league, before, number), stripe_bytes(league, after, number))
   } by {
     earlier_stripe_stays(league, before, after, number, done)
   }
@@ -274,10 +278,27 @@ proof fn batches_cover<C: Change>(change: C, league: League, before: [u8], after
   claim every number in 0..stripe_count(league, before.size) {
     change.is_made(
       stripe_of(league, before.size, number),
-      bytes_of(league, before, number),
-      bytes_of(league, after, number),
+      stripe_bytes(league, before, number),
+      stripe_bytes(league, after, number),
     )
   }
 
   lies_between(stripe_size(league), stripe_count(league, before.size) - 1, 0, 0, done)
+}
+
+// Every byte of an array is in one of its stripes.
+pub proof fn stripes_cover(league: League, a: [u8], b: [u8]) {
+  require a.size == b.size,
+    every number in 0..stripe_count(league, a.size) {
+      stripe_bytes(league, a, number) == stripe_bytes(league, b, number)
+    }
+
+  claim identical(a, b)
+
+  size = stripe_size(league)
+  prove every at in 0..a.size { a[at] == b[at] } by {
+    lies_between(size, at / size, at % size, 0, stripe_count(league, a.size))
+    prove stripe_bytes(league, a, at / size).get(at % size) == a[at]
+    prove stripe_bytes(league, b, at / size).get(at % size) == b[at]
+  }
 }
