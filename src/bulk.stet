@@ -13,6 +13,10 @@ pub fn run(league: League, megabytes: Megabytes, smashed: [Round]) -> Outcome {
   proved require league.are_rounds_in_order(smashed)
   claim before DiskArray.rebuild(array) { array.lost_disks() == smashed }
   claim (result == :unrecoverable) == (smashed.size > 2)
+  claim before outcome.verify(array, original) {
+    array.is_as_new() and array.contents == original.whole()
+  }
+
   claim if result == :rescued { outcome.verify returned _ }
 
   cores.use_huge_pages()

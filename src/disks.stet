@@ -5,7 +5,7 @@ import ./changes { Rebuild, Restore, Wipe, Write }
 import ./layout
 import ./league { League, Round, Team }
 import ./source { Source }
-import ./stripe { Audit, Stripe, others_give_block, same_xor }
+import ./stripe { Audit, Stripe, others_give_block, same_cells, same_xor }
 import ./striping { stripe_bytes, stripe_count, stripe_of }
 import ./zigzag { Step }
 
@@ -167,10 +167,30 @@ pub fn DiskArray.restore(edit self, step: Step) {
     }
   }
 
+  claim every round: Round {
+    if @is_damaged(round) { (old self).is_damaged(round) }
+  }
+
   spec before = self
   striping.change_each(@league, edit @bytes, Restore { step })
   mark_restored(@league, edit @disks, step)
   proof restoring_gives_block_back(before, @disks, @bytes, step)
+}
+
+// Whatever order the steps were taken in, there's always another until everything is back.
+pub proof fn no_dead_end(array: DiskArray, lost: [Round], plan: [Step]) {
+  require zigzag.is_rescue(array.league, lost, plan)
+  require every round: Round {
+    if array.is_damaged(round) { lost.has(round) }
+  }
+
+  require every step in plan { not array.can_restore(step) }
+  claim array.is_as_new()
+
+  first_steps_are_taken(array, lost, plan, plan.size)
+  plan_reaches_every_slot(array.league, lost, plan)
+  lacks_nothing(array)
+  whole_is_as_new(array)
 }
 
 // Checks the disks against what was written to them. Returns none until all of them are whole.

@@ -43,6 +43,9 @@ pub fn judge(array: DiskArray, answer: Str) -> Verdict {
 // Returns none once everything is back.
 pub fn next_step(array: DiskArray, plan: [Step]) -> Step? {
   claim if result is some(step) { array.can_restore(step) }
+  claim if result is none {
+    every step in plan { not array.can_restore(step) }
+  }
 
   plan.first_where(step => array.lost_by(step.team) == [step.round])
 }

@@ -61,20 +61,44 @@ fn Stage.ask_for_disks(self, league: League) -> List<Round> {
 }
 
 fn Stage.narrate(self, edit array: DiskArray, plan: [Step], rounds: RoundPair?) {
+  proved require zigzag.is_rescue(array.league, array.lost_disks(), plan)
+  claim array.contents == old array.contents
+  claim array.is_as_new()
+
+  spec smashed = array
   if rounds is some(pair) { @show(drawing.cycle_with_key(array, pair)) }
-  for step in plan {
+  for done, step in plan {
+    invariant array.league == smashed.league and array.contents == smashed.contents
+    invariant every round: Round {
+      if array.is_damaged(round) { smashed.is_damaged(round) }
+    }
+
+    invariant every at in 0..done { not array.lacks_block(plan[at].team, plan[at].round) }
+
     @wait()
 
     // allow(slow-guard): it only loops over the disks of a small league
     array.restore(step)
     @show(drawing.restored(array, rounds, step))
   }
+
+  proof disks.no_dead_end(array, smashed.lost_disks(), plan)
 }
 
 // The cycle would give the answers away, so it's drawn last.
 fn Stage.quiz(self, edit array: DiskArray, plan: [Step], rounds: RoundPair?) {
+  proved require zigzag.is_rescue(array.league, array.lost_disks(), plan)
+  claim array.contents == old array.contents
+  claim if succeeds { array.is_as_new() }
+
+  spec smashed = array
   var score = Score {}
   while puzzle.next_step(array, plan) is some(hint) {
+    invariant array.league == smashed.league and array.contents == smashed.contents
+    invariant every round: Round {
+      if array.is_damaged(round) { smashed.is_damaged(round) }
+    }
+
     @show(drawing.still_lost(array))
     step = @ask_for_step(array, hint, edit score)
 
@@ -83,6 +107,7 @@ fn Stage.quiz(self, edit array: DiskArray, plan: [Step], rounds: RoundPair?) {
     @show(drawing.restored(array, none, step))
   }
 
+  proof disks.no_dead_end(array, smashed.lost_disks(), plan)
   @wait()
   if rounds is some(pair) { @show(drawing.cycle_with_key(array, pair)) }
   @show([line(score.summary(), drawing.heading)])
@@ -121,6 +146,10 @@ pub fn tell(mode: Mode, league: League, picked: List<Round>?, pause: Duration) -
   }
 
   claim if succeeds { (result == :unrecoverable) == (DiskArray.plan failed _) }
+  claim before outcome.verify(array, original) {
+    array.is_as_new() and array.contents == original.whole()
+  }
+
   claim if succeeds and result == :rescued { outcome.verify returned _ }
 
   stage = Stage { palette: terminal.palette(:output), pause }

@@ -253,3 +253,48 @@ proof fn only_round(array: DiskArray, team: Team, lost: [Round], round: Round) {
   if lost.size > 0 { prove array.lacks_block(team, lost[0]) }
   if lost.size > 1 { prove array.lacks_block(team, lost[1]) and lost[0] < lost[1] }
 }
+
+// The first step whose block was still lost could be taken, so there's none.
+proof fn first_steps_are_taken(array: DiskArray, lost: [Round], plan: [Step], count: Int) {
+  require zigzag.is_possible(array.league, lost, plan), 0 <= count <= plan.size
+  require every round: Round {
+    if array.is_damaged(round) { lost.has(round) }
+  }
+
+  require every step in plan { not array.can_restore(step) }
+  claim every at in 0..count { not array.lacks_block(plan[at].team, plan[at].round) }
+  decreases count
+
+  if count > 0 {
+    first_steps_are_taken(array, lost, plan, count - 1)
+    step = plan[count - 1]
+    prove every round in 0..array.league.round_count() {
+      round == step.round or not array.lacks_block(step.team, round)
+    } by {
+      prove array.is_damaged(round)
+      prove zigzag.is_whole(array.league, plan, count - 1, step.team, round)
+    }
+
+    prove not array.can_restore(step)
+  }
+}
+
+proof fn whole_is_as_new(array: DiskArray) {
+  require array.is_whole()
+  claim array.is_as_new()
+
+  league = array.league
+  prove every number in 0..stripe_count(league, array.bytes.size) {
+    stripe_bytes(league, array.bytes, number) == stripe_bytes(league, array.written, number)
+  } by {
+    stripe_is_intact(array, number)
+    striping.stripe_fits(league, array.bytes.size, number)
+    same_cells(
+      stripe_of(league, array.bytes.size, number),
+      stripe_bytes(league, array.bytes, number),
+      stripe_bytes(league, array.written, number),
+    )
+  }
+
+  striping.stripes_cover(league, array.bytes, array.written)
+}

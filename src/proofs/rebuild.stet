@@ -369,3 +369,10 @@ proof fn course_ends(
     byte_has_a_team(stripe, bytes, written, at)
   }
 }
+
+pub proof fn same_cells(stripe: Stripe, a: [u8], b: [u8]) {
+  require a.size == stripe.size(), b.size == a.size, stripe.agree_outside(a, b, [])
+  claim a == b
+
+  prove every at in 0..a.size { a[at] == b[at] } by { byte_has_a_team(stripe, a, b, at) }
+}
