@@ -14,6 +14,5 @@ pub proof fn lies_between(width: Int, block: Int, i: Int, from: Int, to: Int) {
   claim (block * width + i < to * width) == (block < to)
 }
 
-// The prover needs these to rearrange an XOR.
-pub proof fn swap_last(a: u8, b: u8, c: u8) { claim (a ^ b) ^ c == (a ^ c) ^ b }
+// The prover needs this to rearrange an XOR.
 pub proof fn regroup(a: u8, b: u8, c: u8, d: u8) { claim (a ^ b) ^ (c ^ d) == (a ^ c) ^ (b ^ d) }

@@ -83,7 +83,6 @@ pub fn DiskArray.smash_all(edit self, rounds: [Round]) {
   claim @lost_disks() == rounds
 
   for done, round in rounds {
-    invariant @league == old @league
     invariant every disk: Round { @is_damaged(disk) == rounds[..done].has(disk) }
 
     @smash(round)

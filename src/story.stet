@@ -68,11 +68,6 @@ fn Stage.narrate(self, edit array: DiskArray, plan: [Step], rounds: RoundPair?) 
   spec smashed = array
   if rounds is some(pair) { @show(drawing.cycle_with_key(array, pair)) }
   for done, step in plan {
-    invariant array.league == smashed.league and array.contents == smashed.contents
-    invariant every round: Round {
-      if array.is_damaged(round) { smashed.is_damaged(round) }
-    }
-
     invariant every at in 0..done { not array.lacks_block(plan[at].team, plan[at].round) }
 
     @wait()
@@ -94,7 +89,7 @@ fn Stage.quiz(self, edit array: DiskArray, plan: [Step], rounds: RoundPair?) {
   spec smashed = array
   var score = Score {}
   while puzzle.next_step(array, plan) is some(hint) {
-    invariant array.league == smashed.league and array.contents == smashed.contents
+    // Whatever the player picks, no other disk is damaged, so the plan still covers what's lost.
     invariant every round: Round {
       if array.is_damaged(round) { smashed.is_damaged(round) }
     }

@@ -4,7 +4,7 @@
 // can work on. Its bytes are each disk's slots in turn.
 part stripe_rules, proofs/stripe, proofs/rebuild
 
-import ./blocks { byte_in, lies_between, swap_last }
+import ./blocks { byte_in, lies_between }
 import ./layout
 import ./league { League, Round, Team }
 import ./source { Source }
@@ -58,7 +58,6 @@ inline fn Stripe.fill_disk<S: Source>(
   claim @disk_holds(bytes, whole, round)
   claim differ_within(old bytes, bytes, @disk_start(round), @disk_start(round + 1))
 
-  proof disk_fits(self, round)
   edit piece = data_in(edit bytes, self, round).first_items(contents.size() - at)
   contents.fill(at, edit piece)
   at += piece.size
@@ -76,7 +75,6 @@ inline fn Stripe.tally_data(self, edit tally: Tally, bytes: [u8], round: Round) 
     }
   }
 
-  proof disk_fits(self, round)
   spec before = tally
   tally.add_data(round, data_in(bytes, self, round))
   prove every team in 0..@league.member_count() {
@@ -102,10 +100,8 @@ inline fn Stripe.store_parity(self, edit bytes: [u8], sums: [u8]) {
   spec dealt = bytes
   for keeper in 0..@league.member_count() {
     invariant @has_stored(dealt, bytes, sums, keeper)
-    invariant @has_same_data(dealt, bytes)
 
     spec before = bytes
-    prove layout.slot_of(@league, keeper, keeper) == 0
     @put_block(edit bytes, keeper, @league.parity_round(keeper), sums.chunk(keeper, @width))
     proof data_stays(self, before, bytes, keeper)
   }
@@ -151,26 +147,13 @@ inline fn Stripe.put_block(self, edit bytes: [u8], team: Team, disk: Round, bloc
           }
       }
     }
-  } by {
-    one_cell_changes(self, before, bytes, disk, changed, round, slot, i)
   }
 }
 
 pub fn Stripe.wipe(self, edit bytes: [u8], disk: Round) {
   claim @is_wiped(old bytes, bytes, disk)
 
-  spec before = bytes
   disk_in(edit bytes, self, disk).fill(0)
-  prove every round in 0..@league.round_count() {
-    every slot in 0..layout.slots_per_disk(@league) {
-      every i in 0..@width {
-        @cell(bytes, round, slot, i)
-          == if round == disk { 0 } else { @cell(before, round, slot, i) }
-      }
-    }
-  } by {
-    zeros_wipe(self, before, bytes, disk, round, slot, i)
-  }
 }
 
 // Follows a plan for the lost disks, without reading them.
@@ -208,6 +191,7 @@ pub fn Stripe.rebuild(self, edit bytes: [u8], lost: [Round], plan: [Step]) {
   }
 
   for done, step in plan {
+    // The blocks so far are back, and a member that still lacks any has the sum of the rest.
     invariant @is_rebuilding(smashed, bytes, lacking, lost, plan, done)
 
     spec before = bytes
@@ -242,9 +226,6 @@ inline fn Stripe.take_step(self, edit bytes: [u8], edit lacking: [u8], step: Ste
   opponent = @league.opponent(step.team, step.round)
   if @league.is_member(opponent) {
     block = block_in(bytes, self, step.team, step.round)
-    prove every i in 0..@width {
-      block[i] == @cell(bytes, step.round, layout.slot_of(@league, step.team, step.round), i)
-    }
 
     xor_into_block(edit lacking, @width, opponent, block)
   }
@@ -270,7 +251,6 @@ pub fn Stripe.restore(self, edit bytes: [u8], step: Step) {
 
   var sum = List.filled(@width, u8(0))
   for round in 0..@league.round_count() {
-    invariant sum.size == @width
     invariant every i in 0..@width { sum[i] == @xor_of(bytes, step.team, i, [step.round], round) }
 
     if round != step.round and @league.has_block(step.team, round) {
@@ -293,8 +273,6 @@ pub fn Stripe.audit<S: Source>(self, bytes: [u8], take original: S) -> Audit {
   var tally = Tally(@league, @width), at = @start, is_as_written = true
   for round in 0..@league.round_count() {
     invariant @is_tallied(tally, bytes, [], round)
-    invariant original.whole() == contents
-      and at == min(@start + @data_before(round), contents.size)
     invariant is_as_written == @holds_up_to(bytes, contents, @data_before(round))
 
     @tally_disk(edit tally, bytes, round)
@@ -302,7 +280,6 @@ pub fn Stripe.audit<S: Source>(self, bytes: [u8], take original: S) -> Audit {
     proof holds_one_more(self, bytes, contents, round)
   }
 
-  proof disk_fits(self, 0)
   proof parity_cancels(self, bytes)
   Audit { is_as_written, parity_agrees: tally.is_zero() }
 }
@@ -317,7 +294,6 @@ inline fn Stripe.tally_disk(self, edit tally: Tally, bytes: [u8], round: Round) 
     }
   }
 
-  proof disk_fits(self, round)
   spec before = tally
   tally.add_disk(round, disk_in(bytes, self, round))
   prove every team in 0..@league.member_count() {
@@ -343,7 +319,6 @@ inline fn Stripe.matches_disk<S: Source>(
   claim original.whole() == contents and at == min(@start + @data_before(round + 1), contents.size)
   claim result == @disk_holds(bytes, contents, round)
 
-  proof disk_fits(self, round)
   piece = data_in(bytes, self, round).first_items(original.size() - at)
   is_same = original.matches(at, piece)
   at += piece.size

@@ -33,7 +33,6 @@ fn stripe_at(league: League, total: Size, number: Int) -> Stripe {
   proved require is_even(league, total), 0 <= number < stripe_count(league, total)
   claim result == stripe_of(league, total, number)
 
-  proof stripe_fits(league, total, number)
   before = number * stripe_width(league)
   width = min(stripe_width(league), total / layout.block_count(league) - before)
   Stripe { league, width, start: before * layout.data_block_count(league) }
@@ -113,6 +112,7 @@ fn change_batch<C: Change>(
   stripes = batch.size.ceil_div(size)
   prove stripes == stripe_count(league, batch.size)
   for number in 0..stripes {
+    // The earlier stripes have been changed, and the later ones haven't been touched.
     invariant is_under_way(change, league, total, first, original, batch, number)
 
     spec before = batch
@@ -133,14 +133,6 @@ pub fn audit<S: Source + Copy>(league: League, all: [u8], original: S) -> Audit 
   count = all.size.ceil_div(stripe_size(league))
   prove count == stripe_count(league, all.size)
   audits = parallel.filled_by(count, number => audit_stripe(league, all, original, number))
-  prove every number in 0..count {
-    audits[number].is_as_written == stripe_holds(league, all, contents, number)
-  }
-
-  prove every number in 0..count {
-    audits[number].parity_agrees
-      == stripe_of(league, all.size, number).has_right_parity(stripe_bytes(league, all, number))
-  }
 
   proof stripes_hold_all(league, all, contents)
   Audit {
@@ -164,7 +156,6 @@ fn audit_stripe<S: Source + Copy>(league: League, all: [u8], original: S, number
   }
 
   bytes = all.chunk_up_to(number, stripe_size(league))
-  prove bytes == stripe_bytes(league, all, number)
   stripe_at(league, all.size, number).audit(bytes, original)
 }
 
@@ -176,14 +167,11 @@ pub fn block(league: League, all: [u8], team: Team, round: Round) -> List<u8> {
 
   width = stripe_width(league)
   count = all.size.ceil_div(stripe_size(league))
-  prove count == stripe_count(league, all.size)
   var gathered = List<u8>()
   for number in 0..count {
     invariant gathered.size == min(number * width, all.size / layout.block_count(league))
-    invariant every at, byte in gathered { byte == block_byte(league, all, team, round, at) }
 
     proof stripe_fits(league, all.size, number)
-    proof columns_of(league, all.size, number)
     stripe = stripe_at(league, all.size, number)
     bytes = all.chunk_up_to(number, stripe_size(league))
     prove identical(bytes, stripe_bytes(league, all, number))

@@ -191,16 +191,7 @@ pub inline fn xor_into_block(edit blocks: [u8], width: Size, number: Int, bytes:
     }
   }
 
-  spec before = blocks
   xor_into(edit blocks.chunk(number, width), bytes)
-  prove every block: Int {
-    every i in 0..width {
-      byte_in(blocks, width, block, i)
-        == byte_in(before, width, block, i) ^ if block == number { bytes[i] } else { 0 }
-    }
-  } by {
-    xor_by_blocks(before, blocks, bytes, width, number, 1, block, i)
-  }
 }
 
 pub inline fn xor_into(edit total: [u8], bytes: [u8]) {
@@ -217,7 +208,6 @@ inline fn xor_into_both(edit first: [u8], edit second: [u8], bytes: [u8]) {
 
   var at: Size = 0
   while at + line_size <= bytes.size {
-    invariant at <= bytes.size
     invariant every i in 0..bytes.size {
       first[i] == if i < at { (old first)[i] ^ bytes[i] } else { (old first)[i] }
     }

@@ -81,8 +81,6 @@ fn plan_one(league: League, round: Round) -> List<Step> {
       step.round == round and step.team < team and step.team < league.opponent(step.team, round)
     }
 
-    invariant never_repeats(league, steps)
-
     if league.has_block(team, round) and team < league.opponent(team, round) {
       steps.push(Step { team, round })
     }
@@ -108,8 +106,6 @@ fn plan_two(league: League, rounds: RoundPair) -> List<Step> {
   }
 
   for place in reverse 1..start {
-    invariant steps.size == league.prime - place
-
     steps.push(Step { team: order[place], round: rounds.after(place - 1) })
   }
 

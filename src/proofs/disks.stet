@@ -73,9 +73,7 @@ proof fn wiping_spares_survivors(array: DiskArray, disks: [Disk], bytes: [u8], w
   }
 
   claim survivors_are_intact(league, disks, bytes, array.written)
-  claim every number in 0..count { stripe_of(league, bytes.size, number).league == league } by {
-    stripe_is_intact(array, number)
-  }
+  claim every number in 0..count { stripe_of(league, bytes.size, number).league == league }
 
   prove every number in 0..count {
     is_intact(
@@ -155,12 +153,6 @@ proof fn step_gives_block_back(
     stripe.xor_of(before, step.team, i, [step.round], league.round_count())
       == stripe.cell(written, step.round, restored, i)
   } by {
-    prove every round in 0..league.round_count() {
-      round == step.round
-        or stripe.byte_of(before, step.team, round, i)
-          == stripe.byte_of(written, step.team, round, i)
-    }
-
     same_xor(
       stripe,
       before,
@@ -208,7 +200,6 @@ proof fn restoring_gives_block_back(array: DiskArray, disks: [Disk], bytes: [u8]
       stripe_bytes(league, array.written, number),
     )
   } by {
-    stripe_is_intact(array, number)
     step_gives_block_back(
       stripe_of(league, bytes.size, number),
       array.disks,
@@ -234,12 +225,7 @@ proof fn surviving_block_is_intact(array: DiskArray, team: Team, round: Round) {
   } by {
     width = striping.stripe_width(league)
     striping.columns_of(league, array.bytes.size, at / width)
-    striping.stripe_fits(league, array.bytes.size, at / width)
     stripe_is_intact(array, at / width)
-    stripe = stripe_of(league, array.bytes.size, at / width)
-    prove at % width < stripe.width
-    prove stripe.byte_of(stripe_bytes(league, array.bytes, at / width), team, round, at % width)
-      == stripe.byte_of(stripe_bytes(league, array.written, at / width), team, round, at % width)
   }
 }
 
@@ -247,8 +233,6 @@ proof fn only_round(array: DiskArray, team: Team, lost: [Round], round: Round) {
   require every other: Round { lost.has(other) == array.lacks_block(team, other) }
   require every i in 1..lost.size { lost[i - 1] < lost[i] }
   claim (lost == [round]) == array.can_restore(Step { team, round })
-
-  prove lost.has(round) == array.lacks_block(team, round)
 
   if lost.size > 0 { prove array.lacks_block(team, lost[0]) }
   if lost.size > 1 { prove array.lacks_block(team, lost[1]) and lost[0] < lost[1] }
@@ -271,11 +255,8 @@ proof fn first_steps_are_taken(array: DiskArray, lost: [Round], plan: [Step], co
     prove every round in 0..array.league.round_count() {
       round == step.round or not array.lacks_block(step.team, round)
     } by {
-      prove array.is_damaged(round)
       prove zigzag.is_whole(array.league, plan, count - 1, step.team, round)
     }
-
-    prove not array.can_restore(step)
   }
 }
 

@@ -99,15 +99,6 @@ proof fn starts_on_course(
 
   claim stripe.is_on_course(written, bytes, sums, lost, plan, 0, team, i)
 
-  prove every round in 0..league.round_count() {
-    is_pending(league, lost, plan, 0, team, round)
-      or stripe.byte_of(bytes, team, round, i) == stripe.byte_of(written, team, round, i)
-  }
-
-  prove every round in 0..league.round_count() {
-    league.has_block(team, round) or stripe.byte_of(written, team, round, i) == 0
-  }
-
   same_xor(
     stripe,
     bytes,
@@ -170,8 +161,6 @@ proof fn one_less_pending(
   claim if team == step.team {
     is_pending(league, lost, plan, done, team, round) == (round == step.round)
   }
-
-  prove not zigzag.is_whole(league, plan, done, step.team, step.round)
 }
 
 // A member's blocks XOR to zero, so the sum of all but one is that one.
@@ -227,11 +216,6 @@ proof fn stays_on_course(
   opponent = league.opponent(step.team, step.round)
   was = pending(league, lost, plan, done, team)
   now = pending(league, lost, plan, done + 1, team)
-  prove every round in 0..rounds {
-    is_pending(league, lost, plan, done, step.team, round) == (round == step.round)
-  } by {
-    one_less_pending(league, lost, plan, done, step.team, round)
-  }
 
   others_give_block(
     stripe,
@@ -241,14 +225,10 @@ proof fn stays_on_course(
     i,
     pending(league, lost, plan, done, step.team),
   )
-  prove byte_in(sums_before, stripe.width, step.team, i)
-    == stripe.byte_of(written, step.team, step.round, i)
   prove every round in 0..rounds {
     is_pending(league, lost, plan, done + 1, team, round)
       == (is_pending(league, lost, plan, done, team, round)
         and not (round == step.round and (team == step.team or team == opponent)))
-  } by {
-    one_less_pending(league, lost, plan, done, team, round)
   }
 
   if team == opponent {
@@ -284,7 +264,6 @@ proof fn keeps_rebuilding(
 
   claim stripe.is_rebuilding(smashed, after, sums_after, lost, plan, done + 1)
 
-  prove stripe.league.is_member(plan[done].team)
   prove every written: List<u8> {
     if stripe.could_have_been(written, smashed, lost) {
       every team in 0..stripe.league.member_count() {
@@ -324,13 +303,9 @@ proof fn byte_has_a_team(stripe: Stripe, a: [u8], b: [u8], at: Int) {
   slots = layout.slots_per_disk(league)
   (block, i) = (at / stripe.width, at % stripe.width)
   (round, slot) = (block / slots, block % slots)
-  lies_between(stripe.width, block, i, 0, layout.block_count(league))
-  lies_between(slots, round, slot, 0, league.round_count())
   team = layout.team_in(league, round, slot)
   prove stripe.byte_of(a, team, round, i) == stripe.cell(a, round, slot, i)
   prove stripe.byte_of(b, team, round, i) == stripe.cell(b, round, slot, i)
-  prove stripe.cell(a, round, slot, i) == byte_in(a, stripe.width, block, i)
-  prove stripe.cell(b, round, slot, i) == byte_in(b, stripe.width, block, i)
 }
 
 proof fn course_ends(
@@ -353,17 +328,6 @@ proof fn course_ends(
   }
 
   claim bytes == written
-
-  prove every team in 0..league.member_count() {
-    every round in 0..league.round_count() {
-      every i in 0..stripe.width {
-        stripe.byte_of(bytes, team, round, i) == stripe.byte_of(written, team, round, i)
-      }
-    }
-  } by {
-    prove not is_pending(league, lost, plan, plan.size, team, round)
-    prove stripe.is_on_course(written, bytes, sums, lost, plan, plan.size, team, i)
-  }
 
   prove every at in 0..bytes.size { bytes[at] == written[at] } by {
     byte_has_a_team(stripe, bytes, written, at)

@@ -44,23 +44,9 @@ proof fn locate(stripe: Stripe, offset: Int, round: Round) {
 
   share = (layout.slots_per_disk(stripe.league) - 1) * stripe.width
   members = stripe.league.member_count()
-  disk_fits(stripe, round)
   if offset < members * share {
     disk = offset / share
     lies_between(share, disk, offset % share, round, round + 1)
-    lies_between(share, disk, offset % share, 0, members)
-    if disk < round { mul_monotonic(disk + 1, round, stripe.width) }
-    if disk > round { mul_monotonic(round + 1, disk, stripe.width) }
-    mul_monotonic(disk + 1, members, stripe.width)
-    prove position == offset + (disk + 1) * stripe.width
-  } else {
-    mul_monotonic(round, members, share)
-    if round < members {
-      mul_monotonic(round + 1, members, share)
-      mul_monotonic(round + 1, members, stripe.width)
-    }
-
-    prove position == offset + members * stripe.width
   }
 }
 
@@ -81,11 +67,7 @@ proof fn holds_one_more(stripe: Stripe, bytes: [u8], contents: [u8], round: Roun
   claim stripe.holds_up_to(bytes, contents, end)
     == (stripe.holds_up_to(bytes, contents, from) and stripe.disk_holds(bytes, contents, round))
 
-  disk_fits(stripe, round)
   position = stripe.disk_start(round) + layout.first_data_slot(stripe.league, round) * stripe.width
-  prove every offset in from..end { stripe.position_of(offset) == position + offset - from } by {
-    locate(stripe, offset, round)
-  }
 
   prove every at in stripe.start + from..stripe.start + end {
     stripe.position_of(at - stripe.start) == position + at - stripe.start - from
@@ -121,13 +103,6 @@ proof fn shares_are_bytes(stripe: Stripe, bytes: [u8], round: Round, team: Team,
       0,
       layout.slots_per_disk(league),
     )
-    lies_between(
-      stripe.width,
-      layout.slot_of(league, team, round),
-      i,
-      first,
-      layout.slots_per_disk(league),
-    )
   }
 }
 
@@ -157,7 +132,6 @@ proof fn leave_out(
       prove stripe.xor_of(bytes, team, i, more, end) == earlier ^ last
       prove stripe.xor_of(bytes, team, i, fewer, end)
         == (earlier ^ stripe.byte_of(bytes, team, round, i)) ^ last
-      swap_last(earlier, stripe.byte_of(bytes, team, round, i), last)
     }
   }
 }
@@ -208,38 +182,9 @@ pub proof fn same_xor(
   if end > 0 { same_xor(stripe, a, b, team, i, out_of_a, out_of_b, end - 1) }
 }
 
-proof fn cell_lies_on_its_disk(stripe: Stripe, round: Int, slot: Int, i: Int, disk: Int) {
-  spec slots = layout.slots_per_disk(stripe.league)
-
-  require 0 <= slot < slots, 0 <= i < stripe.width
-
-  claim ((round * slots + slot) * stripe.width + i < stripe.disk_start(disk)) == (round < disk)
-
-  lies_between(slots, round, slot, 0, disk)
-  lies_between(stripe.width, round * slots + slot, i, 0, disk * slots)
-}
-
 // Whether the two differ only from `from` up to `to`.
 spec fn differ_within(a: [u8], b: [u8], from: Int, to: Int) -> Bool {
   a.size == b.size and every at in 0..a.size { from <= at < to or a[at] == b[at] }
-}
-
-proof fn other_disk_stays(
-  stripe: Stripe,
-  before: [u8],
-  after: [u8],
-  disk: Round,
-  round: Int,
-  slot: Int,
-  i: Int,
-) {
-  require differ_within(before, after, stripe.disk_start(disk), stripe.disk_start(disk + 1)),
-    round != disk
-  require 0 <= slot < layout.slots_per_disk(stripe.league), 0 <= i < stripe.width
-  claim stripe.cell(after, round, slot, i) == stripe.cell(before, round, slot, i)
-
-  cell_lies_on_its_disk(stripe, round, slot, i, disk)
-  cell_lies_on_its_disk(stripe, round, slot, i, disk + 1)
 }
 
 // Filling a disk leaves the earlier ones' data and sums as they were.
@@ -259,26 +204,9 @@ proof fn earlier_disks_stay(
       stripe.xor_of(after, team, i, [team], disk) == stripe.xor_of(before, team, i, [team], disk)
     }
   } by {
-    prove every round in 0..disk {
-      stripe.byte_of(after, team, round, i) == stripe.byte_of(before, team, round, i)
-    } by {
-      if stripe.league.has_block(team, round) {
-        other_disk_stays(
-          stripe,
-          before,
-          after,
-          disk,
-          round,
-          layout.slot_of(stripe.league, team, round),
-          i,
-        )
-      }
-    }
-
     same_xor(stripe, after, before, team, i, [team], [team], disk)
   }
 
-  disk_fits(stripe, disk)
   prove every offset in 0..stripe.data_before(disk) {
     after.get(stripe.position_of(offset)) == before.get(stripe.position_of(offset))
   } by {
@@ -288,40 +216,6 @@ proof fn earlier_disks_stay(
 
 spec fn Stripe.block_start(self, round: Int, slot: Int) -> Int {
   @disk_start(round) + slot * @width
-}
-
-proof fn one_cell_changes(
-  stripe: Stripe,
-  before: [u8],
-  after: [u8],
-  disk: Int,
-  changed: Int,
-  round: Int,
-  slot: Int,
-  i: Int,
-) {
-  spec slots = layout.slots_per_disk(stripe.league)
-  spec from = stripe.block_start(disk, changed)
-
-  require differ_within(before, after, from, from + stripe.width),
-    0 <= from <= after.size - stripe.width
-  require 0 <= changed < slots, 0 <= slot < slots, 0 <= i < stripe.width
-
-  claim stripe.cell(after, round, slot, i)
-    == if round == disk and slot == changed {
-      after[from + i]
-    } else {
-      stripe.cell(before, round, slot, i)
-    }
-
-  lies_between(slots, round, slot, disk, disk + 1)
-  lies_between(
-    stripe.width,
-    round * slots + slot,
-    i,
-    disk * slots + changed,
-    disk * slots + changed + 1,
-  )
 }
 
 spec fn Stripe.has_same_data(self, a: [u8], b: [u8]) -> Bool {
@@ -339,7 +233,6 @@ proof fn data_stays(stripe: Stripe, before: [u8], after: [u8], disk: Round) {
   )
   claim stripe.has_same_data(before, after)
 
-  disk_fits(stripe, disk)
   prove every offset in 0..stripe.data_size() {
     after.get(stripe.position_of(offset)) == before.get(stripe.position_of(offset))
   } by {
@@ -379,33 +272,5 @@ proof fn sums_are_parity(
 
   claim stripe.byte_of(after, team, team, i) == stripe.xor_of(after, team, i, [team], rounds)
 
-  prove layout.slot_of(stripe.league, team, team) == 0
-  prove every round in 0..rounds {
-    round == team or stripe.byte_of(after, team, round, i) == stripe.byte_of(before, team, round, i)
-  }
-
   same_xor(stripe, after, before, team, i, [team], [team], rounds)
-}
-
-proof fn zeros_wipe(
-  stripe: Stripe,
-  before: [u8],
-  after: [u8],
-  disk: Round,
-  round: Int,
-  slot: Int,
-  i: Int,
-) {
-  spec from = stripe.disk_start(disk)
-  spec to = stripe.disk_start(disk + 1)
-
-  require differ_within(before, after, from, to),
-    every at in 0..after.size { not (from <= at < to) or after[at] == 0 }
-  require 0 <= slot < layout.slots_per_disk(stripe.league), 0 <= i < stripe.width
-
-  claim stripe.cell(after, round, slot, i)
-    == if round == disk { 0 } else { stripe.cell(before, round, slot, i) }
-
-  cell_lies_on_its_disk(stripe, round, slot, i, disk)
-  cell_lies_on_its_disk(stripe, round, slot, i, disk + 1)
 }

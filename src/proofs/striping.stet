@@ -11,7 +11,6 @@ pub proof fn columns_of(league: League, size: Int, number: Int) {
   claim (number < stripe_count(league, size)) == (number * stripe_width(league) < columns)
   claim (number < stripe_count(league, size)) == (number * stripe_size(league) < size)
 
-  lies_between(layout.block_count(league), number * stripe_width(league), 0, 0, columns)
   lies_between(stripe_size(league), number, 0, 0, stripe_count(league, size))
 }
 
@@ -29,7 +28,6 @@ pub proof fn stripe_fits(league: League, size: Int, number: Int) {
   columns_of(league, size, number)
   before = number * stripe_width(league)
   columns = size / layout.block_count(league)
-  mul_monotonic(layout.data_block_count(league), layout.block_count(league), before)
   mul_nonnegative(before, layout.data_block_count(league))
   lies_between(layout.block_count(league), stripe_width(league), 0, 0, columns - before)
 }
@@ -46,7 +44,6 @@ pub proof fn data_fits(league: League, size: Int, data_size: Int, number: Int) {
     == min(per_stripe, data_size - stripe.start)
 
   stripe_fits(league, size, number)
-  columns_of(league, size, number)
   columns = block_size_for(league, data_size)
   prove size / layout.block_count(league) == columns
   mul_monotonic(number * stripe_width(league), columns - 1, layout.data_block_count(league))
@@ -60,12 +57,10 @@ proof fn every_byte_has_a_stripe(league: League, size: Int, data_size: Int, at: 
   spec number = at / (layout.data_block_count(league) * stripe_width(league))
   claim 0 <= number < stripe_count(league, size)
 
-  prove 0 <= number
   columns_of(league, size, number)
   columns = block_size_for(league, data_size)
   prove size / layout.block_count(league) == columns
   prove data_size <= columns * layout.data_block_count(league)
-  lies_between(layout.data_block_count(league), number * stripe_width(league), 0, 0, columns)
 }
 
 spec fn stripe_holds(league: League, all: [u8], contents: [u8], number: Int) -> Bool {
@@ -90,7 +85,6 @@ proof fn stripe_reads_back(league: League, all: [u8], contents: [u8], number: In
       == stripe_bytes(league, all, number).get(stripe.position_of(at - from))
   } by {
     prove at / per_stripe == number
-    prove at % per_stripe == at - from
   }
 
   prove every offset in 0..per_stripe {
@@ -110,9 +104,7 @@ pub proof fn stripes_hold_all(league: League, all: [u8], contents: [u8]) {
   }
 
   if holds(league, all, contents) {
-    prove every number in 0..count { stripe_holds(league, all, contents, number) } by {
-      stripe_reads_back(league, all, contents, number)
-    }
+    prove every number in 0..count { stripe_holds(league, all, contents, number) }
   }
 
   if every number in 0..count { stripe_holds(league, all, contents, number) } {
@@ -154,8 +146,6 @@ proof fn earlier_stripe_stays(league: League, a: [u8], b: [u8], number: Int, don
   require a.size == b.size, 0 <= number < done
   require every at in 0..min(done * stripe_size(league), a.size) { a[at] == b[at] }
   claim identical(stripe_bytes(league, a, number), stripe_bytes(league, b, number))
-
-  mul_monotonic(number + 1, done, stripe_size(league))
 }
 
 proof fn stripe_of_batch(league: League, all: [u8], first: Int, count: Int, number: Int) {
@@ -205,7 +195,6 @@ proof fn batch_goes_on<C: Change>(
 
   claim is_under_way(change, league, size, 0, original, after, first + count)
 
-  prove identical(before[from..to], original[from..to])
   prove every number in 0..min(first + count, stripe_count(league, size)) {
     change.is_made(
       stripe_of(league, size, number),
@@ -218,11 +207,6 @@ proof fn batch_goes_on<C: Change>(
     } else {
       stripe_of_batch(league, original, first, count, number)
       stripe_of_batch(league, after, first, count, number)
-      prove change.is_made(
-        stripe_of(league, size, first + (number - first)),
-        stripe_bytes(league, before[from..to], number - first),
-        stripe_bytes(league, after[from..to], number - first),
-      )
     }
   }
 }
@@ -248,11 +232,8 @@ proof fn stripe_goes_on<C: Change>(
   claim is_under_way(change, league, size, first, original, after, done + 1)
 
   prove identical(before[from..to], stripe_bytes(league, original, done))
-  prove identical(after[from..to], stripe_bytes(league, after, done))
   prove every number in 0..done {
     identical(stripe_bytes(league, before, number), stripe_bytes(league, after, number))
-  } by {
-    earlier_stripe_stays(league, before, after, number, done)
   }
 }
 
@@ -268,7 +249,6 @@ proof fn batch_fits(league: League, size: Int, first: Int, count: Int, number: I
 
   mul_monotonic(number, stripe_count(league, batch_size) - 1, stripe_size(league))
   lies_between(stripe_size(league), number, 0, 0, count)
-  mul_monotonic(number + 1, count, stripe_size(league))
   lies_between(stripe_size(league), first + number, 0, 0, stripe_count(league, size))
 }
 
@@ -297,8 +277,6 @@ pub proof fn stripes_cover(league: League, a: [u8], b: [u8]) {
 
   size = stripe_size(league)
   prove every at in 0..a.size { a[at] == b[at] } by {
-    lies_between(size, at / size, at % size, 0, stripe_count(league, a.size))
     prove stripe_bytes(league, a, at / size).get(at % size) == a[at]
-    prove stripe_bytes(league, b, at / size).get(at % size) == b[at]
   }
 }

@@ -44,8 +44,6 @@ proof fn xor_by_blocks(
   }
 
   claim byte_in(after, width, block, i) == byte_in(before, width, block, i) ^ change
-
-  lies_between(width, block, i, from, from + count)
 }
 
 proof fn both_parts_change(
