@@ -87,6 +87,7 @@ inline fn Stripe.tally_data(self, edit tally: Tally, bytes: [u8], round: Round) 
   }
 }
 
+// Stores each member's sum as its parity.
 inline fn Stripe.store_parity(self, edit bytes: [u8], sums: [u8]) {
   proved require every team in 0..@league.member_count() {
     every i in 0..@width {
@@ -172,24 +173,7 @@ pub fn Stripe.rebuild(self, edit bytes: [u8], lost: [Round], plan: [Step]) {
   // A member's blocks XOR to zero, so the sum of those it has is the sum of those it lacks.
   var lacking = tally.into_sums()
   spec smashed = bytes
-  prove every written: List<u8> {
-    if @could_have_been(written, smashed, lost) {
-      every team in 0..@league.member_count() {
-        every i in 0..@width {
-          @is_on_course(written, bytes, lacking, lost, plan, 0, team, i)
-        }
-      }
-    }
-  } by {
-    prove every team in 0..@league.member_count() {
-      every i in 0..@width {
-        @is_on_course(written, bytes, lacking, lost, plan, 0, team, i)
-      }
-    } by {
-      starts_on_course(self, written, bytes, lacking, lost, plan, team, i)
-    }
-  }
-
+  proof starts_rebuilding(self, smashed, lacking, lost, plan)
   for done, step in plan {
     // The blocks so far are back, and a member that still lacks any has the sum of the rest.
     invariant @is_rebuilding(smashed, bytes, lacking, lost, plan, done)
@@ -200,13 +184,10 @@ pub fn Stripe.rebuild(self, edit bytes: [u8], lost: [Round], plan: [Step]) {
     proof keeps_rebuilding(self, smashed, before, bytes, lacked, lacking, lost, plan, done)
   }
 
-  prove every written: List<u8> {
-    if @could_have_been(written, smashed, lost) { bytes == written }
-  } by {
-    course_ends(self, written, bytes, lacking, lost, plan)
-  }
+  proof ends_rebuilt(self, smashed, bytes, lacking, lost, plan)
 }
 
+// Restores a block from its team's sum, and counts it in the opponent's.
 inline fn Stripe.take_step(self, edit bytes: [u8], edit lacking: [u8], step: Step) {
   proved require step.round < @league.round_count(), @league.has_block(step.team, step.round)
   claim every team in 0..@league.member_count() {
@@ -226,7 +207,6 @@ inline fn Stripe.take_step(self, edit bytes: [u8], edit lacking: [u8], step: Ste
   opponent = @league.opponent(step.team, step.round)
   if @league.is_member(opponent) {
     block = block_in(bytes, self, step.team, step.round)
-
     xor_into_block(edit lacking, @width, opponent, block)
   }
 

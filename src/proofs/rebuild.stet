@@ -111,6 +111,37 @@ proof fn starts_on_course(
   )
 }
 
+proof fn starts_rebuilding(stripe: Stripe, bytes: [u8], sums: [u8], lost: [Round], plan: [Step]) {
+  spec members = stripe.league.member_count()
+
+  require every team in 0..members {
+    every i in 0..stripe.width {
+      byte_in(sums, stripe.width, team, i)
+        == stripe.xor_of(bytes, team, i, lost, stripe.league.round_count())
+    }
+  }
+
+  claim stripe.is_rebuilding(bytes, bytes, sums, lost, plan, 0)
+
+  prove every written: List<u8> {
+    if stripe.could_have_been(written, bytes, lost) {
+      every team in 0..members {
+        every i in 0..stripe.width {
+          stripe.is_on_course(written, bytes, sums, lost, plan, 0, team, i)
+        }
+      }
+    }
+  } by {
+    prove every team in 0..members {
+      every i in 0..stripe.width {
+        stripe.is_on_course(written, bytes, sums, lost, plan, 0, team, i)
+      }
+    } by {
+      starts_on_course(stripe, written, bytes, sums, lost, plan, team, i)
+    }
+  }
+}
+
 // The step's block was set to its team's sum, which was then added to the opponent's.
 spec fn Stripe.took_step(
   self,
@@ -331,6 +362,25 @@ proof fn course_ends(
 
   prove every at in 0..bytes.size { bytes[at] == written[at] } by {
     byte_has_a_team(stripe, bytes, written, at)
+  }
+}
+
+proof fn ends_rebuilt(
+  stripe: Stripe,
+  smashed: [u8],
+  bytes: [u8],
+  sums: [u8],
+  lost: [Round],
+  plan: [Step],
+) {
+  require zigzag.is_rescue(stripe.league, lost, plan), bytes.size == stripe.size()
+  require stripe.is_rebuilding(smashed, bytes, sums, lost, plan, plan.size)
+  claim stripe.is_rebuilt(smashed, bytes, lost)
+
+  prove every written: List<u8> {
+    if stripe.could_have_been(written, smashed, lost) { bytes == written }
+  } by {
+    course_ends(stripe, written, bytes, sums, lost, plan)
   }
 }
 
