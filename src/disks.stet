@@ -130,6 +130,7 @@ pub fn DiskArray.plan(self) -> List<Step> {
 pub fn DiskArray.rebuild(edit self) {
   claim fails == (old @lost_disks().size > 2)
   claim if fails { identical(self, old self) }
+  claim if fails Unrecoverable { lost_disks } { lost_disks == @lost_disks() }
   claim if succeeds { @is_as_new() }
 
   plan = @plan()

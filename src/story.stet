@@ -132,6 +132,7 @@ fn Stage.ask_for_step(self, array: DiskArray, hint: Step, edit score: Score) -> 
 // Asks which disks to smash if none have been picked.
 pub fn tell(mode: Mode, league: League, picked: List<Round>?, pause: Duration) -> Outcome {
   proved require if picked is some(rounds) { league.are_rounds_in_order(rounds) }
+  claim if succeeds { DiskArray.plan called }
   claim before DiskArray.plan(array) {
     if picked is some(rounds) {
       array.lost_disks() == rounds
