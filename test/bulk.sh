@@ -2,23 +2,26 @@
 # Rescues tens of megabytes with the built program, and holds each rescue to a second.
 set -e
 
+# Usage: rescue PRIME FIRST SECOND. Each disk has (PRIME - 1) / 2 blocks.
 rescue() {
-  "$PROGRAM" bulk --megabytes 64 "$@" > report
+  "$PROGRAM" bulk --megabytes 64 --prime "$@" > report
   cat report
+  grep -q "^Smashed disks $2 and $3\.\$" report
+  tr -d , < report | grep -q "^Rebuilt $(($1 - 1)) blocks of "
   grep -q '^All 64,000,000 bytes are as written, and parity agrees' report
   ms=$(sed -n 's/^Rebuilt .* in \([0-9]*\)\.[0-9] ms\.$/\1/p' report)
   test "$ms" -lt 1000
 }
 
 for first in 1 2 3 4 5 6; do
-  for second in $(seq $((first + 1)) 7); do rescue "$first" "$second"; done
+  for second in $(seq $((first + 1)) 7); do rescue 7 "$first" "$second"; done
 done
 
-rescue --prime 3 1 2
-rescue --prime 23 1 12
-rescue --prime 101 40 101
-rescue --prime 1009 500 1008
-rescue --prime 10007 1 10007
+rescue 3 1 2
+rescue 23 1 12
+rescue 101 40 101
+rescue 1009 500 1008
+rescue 10007 1 10007
 
 # The largest league, and a large array. Each takes about 2 GB, and neither is held to a second.
 "$PROGRAM" bulk --prime 65521 2 40000 > report
