@@ -230,6 +230,17 @@ test "any third loss is unrecoverable" {
   expect array.audit(Given(contents)) is none
 }
 
+test "losing every disk is reported, in little more memory than the disks hold" {
+  league = league_of(1009)
+  limits = tasks.Limits { memory: 4 * layout.block_count(league) }  // Each block has one byte.
+  tasks.isolated(limits, f: () => {
+    var array = DiskArray(league, records.ledger(1000))
+    lost = array.all_rounds()
+    array.smash_all(lost)
+    expect array.rebuild() fails Unrecoverable { lost_disks: lost }
+  })
+}
+
 // What `outcome.verify` says, or else its panic. It's tested here, where the disks can be damaged.
 fn verdict(array: DiskArray, original: records.Ledger) -> Text {
   sim.allow_panics(1)
