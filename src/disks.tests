@@ -1,3 +1,4 @@
+import random
 import runtime
 import sim
 import tasks
@@ -238,6 +239,30 @@ test "losing every disk is reported, in little more memory than the disks hold" 
     lost = array.all_rounds()
     array.smash_all(lost)
     expect array.rebuild() fails Unrecoverable { lost_disks: lost }
+  })
+}
+
+// An array grows as the square of the prime, and all that's kept beside it only as the prime.
+test "whatever is lost, a run takes the disks' room and a little for each" (seed: u64) {
+  var rng = random.new(seed)
+  league = league_of([101, 211, 307][rng.below(3)])
+  original = records.ledger(rng.below(50_000))
+  block_size = original.size() / layout.data_block_count(league) + 1
+  limits = tasks.Limits { memory: layout.block_count(league) * block_size + 512 * league.prime }
+
+  var rounds = List.filled_by(league.prime, round => Round(round))
+  rng.shuffle(edit rounds)
+  lost = rounds[..rng.below(each(4, league.prime + 1))].sorted()
+  tasks.isolated(limits, f: () => {
+    var array = DiskArray(league, original)
+    array.smash_all(lost)
+    expect array.lost_block_count() == lost.size * (league.prime - 1) / 2
+    if lost.size > 2 {
+      expect array.rebuild() fails Unrecoverable { lost_disks: lost }
+    } else {
+      array.rebuild()
+      expect array.audit(original) == sound
+    }
   })
 }
 
