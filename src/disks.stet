@@ -9,7 +9,18 @@ import ./stripe { Audit, Stripe, others_give_block, same_cells, same_xor }
 import ./striping { stripe_bytes, stripe_count, stripe_of }
 import ./zigzag { Step }
 
-type Disk { lost_slots: Set<Int> = Set() }
+// A smashed disk lacks every slot. They're only listed once its rescue begins, since a list of them
+// can be far larger than the disk.
+type Disk = smashed | lacking(Set<Int>)
+
+fn Disk.lacks(self, slot: Int) -> Bool {
+  match self {
+    :smashed => true
+    :lacking(slots) => slots.has(slot)
+  }
+}
+
+fn Disk.is_whole(self) -> Bool { self is :lacking(slots) and slots.is_empty() }
 
 pub data Unrecoverable { lost_disks: List<Round> }
 
@@ -29,7 +40,9 @@ pub type DiskArray {
     and striping.is_even(@league, @bytes.size)
   claim @disks.size == @league.round_count()
   claim every disk in @disks {
-    every slot in disk.lost_slots { 0 <= slot < layout.slots_per_disk(@league) }
+    if disk is :lacking(slots) {
+      every slot in slots { 0 <= slot < layout.slots_per_disk(@league) }
+    }
   }
   claim @contents.size == @stored_size and @written.size == @bytes.size
   claim striping.holds(@league, @written, @contents)
@@ -51,7 +64,7 @@ pub fn DiskArray.new<S: Source + Copy>(league: League, contents: S) -> DiskArray
     league,
     block_size,
     stored_size: contents.size(),
-    disks: List.filled(league.round_count(), Disk {}),
+    disks: List.filled(league.round_count(), Disk.lacking(Set())),
     written: proof_only(bytes),
     contents: proof_only(contents.whole()),
     bytes,
@@ -73,7 +86,7 @@ pub fn DiskArray.smash(edit self, round: Round) {
   claim @is_blank(round)
 
   spec before = self
-  @disks[round].lost_slots = Set.of(List.filled_by(layout.slots_per_disk(@league), slot => slot))
+  @disks[round] = :smashed
   striping.change_each(@league, edit @bytes, Wipe { round })
   proof wiping_spares_survivors(before, @disks, @bytes, round)
 }
@@ -91,14 +104,19 @@ pub fn DiskArray.smash_all(edit self, rounds: [Round]) {
   proof same_members_sorted(@lost_disks(), rounds, (a, b) => a < b)
 }
 
-pub fn DiskArray.lost_block_count(self) -> Int { @disks.sum(disk => disk.lost_slots.size) }
+pub fn DiskArray.lost_block_count(self) -> Int {
+  @disks.sum(disk => match disk {
+    :smashed => layout.slots_per_disk(@league)
+    :lacking(slots) => slots.size
+  })
+}
 
 // The disks that lack any of their blocks, in order.
 pub fn DiskArray.lost_disks(self) -> List<Round> {
   claim every round: Round { result.has(round) == @is_damaged(round) }
   claim every i in 1..result.size { result[i - 1] < result[i] }
 
-  @all_rounds().filter(round => not @disks[round].lost_slots.is_empty())
+  @all_rounds().filter(round => not @disks[round].is_whole())
 }
 
 // The rounds in which a team lacks its block, in order.
@@ -220,9 +238,16 @@ fn DiskArray.all_rounds(self) -> List<Round> {
 }
 
 fn DiskArray.is_lost(self, team: Team, round: Round) -> Bool {
-  @disks[round].lost_slots.has(layout.slot_of(@league, team, round))
+  @disks[round].lacks(layout.slot_of(@league, team, round))
 }
 
 fn mark_restored(league: League, edit disks: [Disk], step: Step) {
-  _ = disks[step.round].lost_slots.swap_remove(layout.slot_of(league, step.team, step.round))
+  edit disk = disks[step.round]
+  if disk is :smashed {
+    disk = :lacking(Set.of(List.filled_by(layout.slots_per_disk(league), slot => slot)))
+  }
+
+  if edit disk is :lacking(slots) {
+    _ = slots.swap_remove(layout.slot_of(league, step.team, step.round))
+  }
 }

@@ -2,7 +2,7 @@
 part of disks
 
 spec fn is_marked(disks: [Disk], round: Int, slot: Int) -> Bool {
-  0 <= round < disks.size and disks[round].lost_slots.has(slot)
+  0 <= round < disks.size and disks[round].lacks(slot)
 }
 
 // Every block that isn't marked as lost is as it was written. The others may hold anything.
@@ -48,7 +48,7 @@ pub spec fn DiskArray.can_restore(self, step: Step) -> Bool {
 
 // Whether a disk lacks any of its blocks.
 pub spec fn DiskArray.is_damaged(self, round: Int) -> Bool {
-  0 <= round < @disks.size and not @disks[round].lost_slots.is_empty()
+  0 <= round < @disks.size and not @disks[round].is_whole()
 }
 
 pub spec fn DiskArray.is_whole(self) -> Bool {

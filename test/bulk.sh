@@ -33,3 +33,9 @@ code=0
 "$PROGRAM" bulk 1 4 6 > report || code=$?
 test "$code" -eq 1
 grep -q '^Unrecoverable: disks 1, 4 and 6 are lost' report
+
+# The largest loss: every disk of the largest league.
+code=0
+"$PROGRAM" bulk --prime 65521 $(seq 65521) > report || code=$?
+test "$code" -eq 1
+grep -q '^Unrecoverable: disks 1, 2, 3, .* and 65521 are lost' report

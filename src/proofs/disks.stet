@@ -36,6 +36,27 @@ proof fn lacks_nothing(array: DiskArray) {
   }
 
   claim array.is_whole()
+
+  prove every round in 0..array.league.round_count() { not array.is_damaged(round) } by {
+    lacks_no_slot(array.disks[round], layout.slots_per_disk(array.league))
+  }
+}
+
+proof fn lacks_no_slot(disk: Disk, count: Int) {
+  require count > 0, every slot in 0..count { not disk.lacks(slot) }
+  require if disk is :lacking(slots) {
+    every slot in slots { 0 <= slot < count }
+  }
+
+  claim disk.is_whole()
+
+  match disk {
+    :smashed => { prove not disk.lacks(0) }
+    :lacking(slots) => {
+      prove every slot in slots { not disk.lacks(slot) }
+      prove every slot: Int { not slots.has(slot) } by { prove disk.lacks(slot) == slots.has(slot) }
+    }
+  }
 }
 
 // What an array's claims say of one of its stripes.
