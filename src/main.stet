@@ -7,6 +7,10 @@ import ./outcome { Outcome }
 import ./story
 import ./teams
 
+// Input that has ended is never read again, since a terminal would wait for more.
+claim before io.read_stdin_line(_) { io.read_stdin_line never returned none }
+claim never uses Stdin except [io.read_stdin_line]
+
 // Stores a club's trophy records on disks laid out by a round robin, and rescues any two of them.
 data Options { command: Command }
 
