@@ -87,15 +87,18 @@ fn Stage.quiz(self, edit array: DiskArray, plan: [Step], rounds: RoundPair?) {
   claim if succeeds { array.is_as_new() }
 
   spec smashed = array
-  var score = Score {}
+  var score = Score {}, has_input = true
   while puzzle.next_step(array, plan) is some(hint) {
     // Whatever the player picks, no other disk is damaged, so the plan still covers what's lost.
     invariant every round: Round {
       if array.is_damaged(round) { smashed.is_damaged(round) }
     }
 
+    invariant if has_input { io.read_stdin_line never returned none }
+
     @show(drawing.still_lost(array))
-    step = @ask_for_step(array, hint, edit score)
+    if not has_input { @wait() }
+    step = @ask_for_step(array, hint, edit score, edit has_input)
 
     // allow(slow-guard): it only loops over the disks of a small league
     array.restore(step)
@@ -108,10 +111,23 @@ fn Stage.quiz(self, edit array: DiskArray, plan: [Step], rounds: RoundPair?) {
   @show([line(score.summary(), drawing.heading)])
 }
 
-// An empty answer takes the hint, and so does the end of the input.
-fn Stage.ask_for_step(self, array: DiskArray, hint: Step, edit score: Score) -> Step {
-  while ask("Which team can restore a block (or Enter for a hint)?") is some(answer)
-      and not answer.is_empty() {
+// An empty answer takes the hint. So does the end of the input, after which nothing is asked.
+fn Stage.ask_for_step(
+  self,
+  array: DiskArray,
+  hint: Step,
+  edit score: Score,
+  edit has_input: Bool,
+) -> Step {
+  while has_input {
+    invariant if has_input { io.read_stdin_line never returned none }
+
+    answer = ask("Which team can restore a block (or Enter for a hint)?") else {
+      has_input = false
+      break
+    }
+
+    if answer.is_empty() { break }
     match puzzle.judge(array, answer) {
       :right(step) => {
         score.found += 1
