@@ -24,7 +24,8 @@ fn Disk.is_whole(self) -> Bool { self is :lacking(slots) and slots.is_empty() }
 
 pub data Unrecoverable { lost_disks: List<Round> }
 
-pub type DiskArray {
+// It can't be copied, so a command can't keep a spare from before the smash.
+pub unique type DiskArray {
   pub readonly league: League,
   pub readonly block_size: Size,
   pub readonly stored_size: Size,

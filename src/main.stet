@@ -2,10 +2,14 @@ import cli
 import io
 import ./bulk
 import ./choice
+import ./disks { DiskArray }
 import ./league { League, Round }
 import ./outcome { Outcome }
 import ./story
 import ./teams
+
+// The records are only written once, so the array that's checked is the one that was smashed.
+claim before DiskArray.new(_, _) { DiskArray.new never called }
 
 // Input that has ended is never read again, since a terminal would wait for more.
 claim before io.read_stdin_line(_) { io.read_stdin_line never returned none }
