@@ -12,7 +12,12 @@ pub type Megabytes = Int where 1 <= it <= 100_000_000
 pub fn run(league: League, megabytes: Megabytes, smashed: [Round]) -> Outcome {
   proved require league.are_rounds_in_order(smashed)
   claim DiskArray.rebuild called
-  claim before DiskArray.rebuild(array) { array.lost_disks() == smashed }
+  claim before DiskArray.rebuild(array) {
+    array.league == league
+      and array.stored_size == megabytes * 1_000_000
+      and array.lost_disks() == smashed
+  }
+
   claim (result == :unrecoverable) == (smashed.size > 2)
   claim before outcome.verify(array, original) {
     array.is_as_new() and array.contents == original.whole()

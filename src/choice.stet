@@ -18,6 +18,13 @@ spec fn is_disk(league: League, word: Text) -> Bool {
   parsed_int(word) is some(number) and 1 <= number <= league.round_count()
 }
 
+// Whether these are the rounds of just the disks that the words name.
+pub spec fn names(words: [Text], rounds: [Round]) -> Bool {
+  every round: Round {
+    rounds.has(round) == any word in words { parsed_int(word) == round + 1 }
+  }
+}
+
 // Returns the disks' rounds, in order.
 pub fn disks(league: League, words: [Text]) -> List<Round> fails BadChoice {
   claim succeeds
@@ -28,12 +35,7 @@ pub fn disks(league: League, words: [Text]) -> List<Round> fails BadChoice {
     result.size == words.size and league.are_rounds_in_order(result)
   }
 
-  // The disks that get smashed are just those that were named.
-  claim if succeeds {
-    every round: Round {
-      result.has(round) == any word in words { parsed_int(word) == round + 1 }
-    }
-  }
+  claim if succeeds { names(words, result) }
 
   // A refusal gives a true reason.
   claim if fails :nothing { words.size == 0 }

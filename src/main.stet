@@ -57,6 +57,22 @@ fn tell(mode: story.Mode, words: [Text], options: Story) -> Outcome {
 }
 
 fn run(command: Command) -> Outcome {
+  // Each command gets what the command line asked for.
+  claim before bulk.run(league, megabytes, smashed) {
+    command is :bulk(words, options)
+      and league.prime == options.prime
+      and megabytes == options.megabytes
+      and choice.names(words, smashed)
+  }
+
+  claim before story.tell(mode, league, picked, pause) {
+    command is :watch(words, options) | :play(words, options)
+      and (mode == :play) == (command is :play(_, _))
+      and league.prime == options.prime
+      and pause == options.pause
+      and if picked is some(rounds) { choice.names(words, rounds) } else { words.is_empty() }
+  }
+
   match command {
     :watch(words, options) => tell(:watch, words, options)
     :play(words, options) => tell(:play, words, options)
@@ -68,6 +84,12 @@ fn run(command: Command) -> Outcome {
 }
 
 fn main() -> u8 {
+  // A command that runs to its end exits with 1 if too much was lost. Otherwise it has passed the
+  // final check, and exits with 0.
+  claim run never returned _
+    or (result == 1 and DiskArray.plan failed _)
+    or (result == 0 and DiskArray.plan never failed and outcome.verify returned _)
+
   options = cli.read<Options>("rescue") catch e { return cli.report(e) }
   ending = run(options.command) catch e {
     return match e {

@@ -149,6 +149,7 @@ fn Stage.ask_for_step(
 pub fn tell(mode: Mode, league: League, picked: List<Round>?, pause: Duration) -> Outcome {
   proved require if picked is some(rounds) { league.are_rounds_in_order(rounds) }
   claim if succeeds { DiskArray.plan called }
+  claim before DiskArray.plan(array) { array.league == league }
   claim before DiskArray.plan(array) {
     if picked is some(rounds) {
       array.lost_disks() == rounds
