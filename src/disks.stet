@@ -22,6 +22,13 @@ fn Disk.lacks(self, slot: Int) -> Bool {
 
 fn Disk.is_whole(self) -> Bool { self is :lacking(slots) and slots.is_empty() }
 
+fn Disk.lost_count(self, league: League) -> Int {
+  match self {
+    :smashed => layout.slots_per_disk(league)
+    :lacking(slots) => slots.size
+  }
+}
+
 pub data Unrecoverable { lost_disks: List<Round> }
 
 // It can't be copied, so a command can't keep a spare from before the smash.
@@ -85,6 +92,9 @@ pub fn DiskArray.smash(edit self, round: Round) {
   }
 
   claim @is_blank(round)
+  claim if not (old self).is_damaged(round) {
+    @lost_total() == old @lost_total() + layout.slots_per_disk(@league)
+  }
 
   spec before = self
   @disks[round] = :smashed
@@ -95,9 +105,11 @@ pub fn DiskArray.smash(edit self, round: Round) {
 pub fn DiskArray.smash_all(edit self, rounds: [Round]) {
   proved require @is_whole(), @league.are_rounds_in_order(rounds)
   claim @lost_disks() == rounds
+  claim @lost_block_count() == rounds.size * layout.slots_per_disk(@league)
 
   for done, round in rounds {
     invariant every disk: Round { @is_damaged(disk) == rounds[..done].has(disk) }
+    invariant @lost_total() == done * layout.slots_per_disk(@league)
 
     @smash(round)
   }
@@ -105,12 +117,7 @@ pub fn DiskArray.smash_all(edit self, rounds: [Round]) {
   proof same_members_sorted(@lost_disks(), rounds, (a, b) => a < b)
 }
 
-pub fn DiskArray.lost_block_count(self) -> Int {
-  @disks.sum(disk => match disk {
-    :smashed => layout.slots_per_disk(@league)
-    :lacking(slots) => slots.size
-  })
-}
+pub fn DiskArray.lost_block_count(self) -> Int { @disks.sum(disk => disk.lost_count(@league)) }
 
 // The disks that lack any of their blocks, in order.
 pub fn DiskArray.lost_disks(self) -> List<Round> {

@@ -86,6 +86,9 @@ fn Stage.quiz(self, edit array: DiskArray, plan: [Step], rounds: RoundPair?) {
   claim array.contents == old array.contents
   claim if succeeds { array.is_as_new() }
 
+  // Nothing that the player types leads to a step that can't be taken.
+  claim before DiskArray.restore(damaged, step) { damaged.can_restore(step) }
+
   spec smashed = array
   var score = Score {}, has_input = true
   while puzzle.next_step(array, plan) is some(hint) {

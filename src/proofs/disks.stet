@@ -1,6 +1,9 @@
 // Why the blocks that aren't marked as lost are always right, and why a rebuild leaves none marked.
 part of disks
 
+// The count of lost blocks, as a sum that can't overflow.
+spec fn DiskArray.lost_total(self) -> Int { @disks.sum(disk => disk.lost_count(@league)) }
+
 // Whether one of the first `done` steps restores this slot.
 spec fn restores(league: League, plan: [Step], done: Int, round: Int, slot: Int) -> Bool {
   any at in 0..min(done, plan.size) {
