@@ -1,4 +1,4 @@
-import server/scenarios { CommandResult, run_command }
+import server/scenarios { CommandResult, run_command, start_command }
 
 fn with_tool(scene: fn()) { scenarios.run(main, autostart: false, scene) }
 
@@ -59,6 +59,75 @@ test "watch shows the records going and coming back" with scenarios {
     expect before.contains("A-C 1972 ") and after.contains("A-C 1972 ")
     expect during.contains("A-C ░░░░░") and not after.contains("░")
     expect after.contains("All 192 bytes are as written")
+  })
+}
+
+test "the smallest story, in full" with scenarios {
+  with_tool(() => {
+    expect run_command("watch 1 3 -p 3").stdout.trim_end() == """
+      ROUND ROBIN DISK RESCUE
+
+        Alpacas, Badgers,
+        and their guests, the Yetis and the Zebras
+
+      Each round is a disk, and each match is a block that holds one trophy record.
+      Guests' matches hold no records. Where a team meets the Yetis, it keeps its
+      parity, which is the XOR of its records. Where it meets the Zebras, it keeps
+      nothing.
+
+                ┌─────┐
+        disk 1  │ A-Y │ B-Z
+        disk 2  │ B-Y │ A-Z
+        disk 3  │ A-B │ Y-Z
+                └─────┘
+
+        A-B 1971 Lost Ball Urn  Nell Ivers
+
+      CRUNCH! You smash disks 1 and 3.
+
+                ┌─────┐
+        disk 1  │░A-Y░│ B-Z  smashed
+        disk 2  │ B-Y │ A-Z
+        disk 3  │░A-B░│ Y-Z  smashed
+                └─────┘
+
+        A-B ░░░░░░░░░░░░░░░░░░░░░░░░░░░░░░░
+
+      A team that lacks only one block can restore it, as the XOR of its others.
+
+      These two rounds form one cycle through every team.
+
+        Y   B   Y  Strokes down are matches on disk 1,
+         ░ ░ · ·   and strokes up are on disk 3.
+          A   Z    ░ is a lost block, and · never held one.
+
+        Y   B   Y  The Badgers restore A-B, on disk 3.
+         ░ / · ·   B-Y
+          A   Z    = 1971 Lost Ball Urn  Nell Ivers
+
+        Y   B   Y  The Alpacas restore A-Y, on disk 1.
+         \\ / · ·   A-B
+          A   Z    = parity 31393731204c6f73…
+
+      RESCUED!
+
+        A-B 1971 Lost Ball Urn  Nell Ivers
+
+      All 32 bytes are as written, and parity agrees with a fresh count.
+      """
+  })
+}
+
+test "only a terminal gets pauses and colors" with scenarios {
+  has_terminal = each(true, false)
+  with_tool(() => {
+    began = Clock.monotonic()
+    show = start_command("watch 1 3 -p 3 --pause 1m", has_terminal: has_terminal)
+    expect show.wait_for_exit(1h) == 0
+    expect show.stdout().contains("\u{1b}[") == has_terminal
+
+    // There are three pauses before the rescue, one before each step, and one before the verdict.
+    expect (Clock.monotonic() - began).seconds() / 60 == if has_terminal { 6 } else { 0 }
   })
 }
 
