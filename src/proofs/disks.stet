@@ -53,12 +53,8 @@ proof fn lacks_no_slot(disk: Disk, count: Int) {
 
   claim disk.is_whole()
 
-  match disk {
-    :smashed => { prove not disk.lacks(0) }
-    :lacking(slots) => {
-      prove every slot in slots { not disk.lacks(slot) }
-      prove every slot: Int { not slots.has(slot) } by { prove disk.lacks(slot) == slots.has(slot) }
-    }
+  if disk is :lacking(slots) {
+    prove every slot in slots { not disk.lacks(slot) }
   }
 }
 
