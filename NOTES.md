@@ -4,6 +4,9 @@
 - The spec calls this a puzzle, but only asks the player to pick disks and watch. `watch` does just that, and `play` also lets the player find each step.
 - It doesn't say which teams are the guests. The first is the one that stays put in the circle method, and the second is the last team on the circle.
 - Must the disks hold all of the records at once? `bulk` assumes so: it writes everything before it smashes anything. Taking each stripe from writing to checking and then dropping it would be quicker and far smaller, but it would time many small rescues and not one large one.
+- Should `bulk` refuse a size that the machine can't hold? Now it tries, and the runtime stops it with a trace and exit code 102. It could instead say how much memory it needs, and exit with 2.
+- Should lost output have one exit code? On a full disk it's 2 at a prompt, and otherwise 101, unless the records were unrecoverable, which is still 1.
+- Should the command line take `2,5`, as the prompt does? Now it's refused with "the disks are numbered from 1 to 7".
 
 ## Rules that must always hold
 1. Whichever two disks I smash, every byte comes back as it was written.
@@ -23,4 +26,4 @@
 - The records are the same on every run.
 - Pauses (`--pause`, 1.5 s by default) and colors are only for a terminal.
 - A bad answer at a prompt is asked again. Disks there are separated by spaces or commas.
-- In `play`, a team is named by its initial or its name, in either case. A team that can't restore a block counts as a miss, and a typo doesn't. An empty line takes a hint, and if the input ends, the remaining steps are all hints.
+- In `play`, a team is named by its initial or its name, in either case. A team that can't restore a block counts as a miss, and a typo doesn't. An empty line takes a hint, and if the input ends, as with Ctrl-D, the remaining steps are all hints, with pauses in place of the questions.

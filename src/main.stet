@@ -29,7 +29,7 @@ data Story {
 }
 
 data Bulk {
-  prime: Int = 7,                  // how many disks, which may be any odd prime
+  prime: Int = 7,                  // how many disks, which may be any odd prime below 65,536
   megabytes: bulk.Megabytes = 64,  // how much to store
 }
 
