@@ -2,40 +2,13 @@ import random
 import runtime
 import sim
 import tasks
-import ./helpers { Given, bytes_of, league_of, noise, small_primes }
+import ./helpers { bytes_of, league_of, noise, plain_stripe, small_primes }
 import ./outcome
 import ./records
+import ./source { Given }
 import ./striping { min_width, stripe_size, stripe_width }
 
 const sound = Audit { is_as_written: true, parity_agrees: true }
-
-// The disks as the spec describes them, a byte at a time, using none of the program's code.
-fn plain_stripe(prime: Int, contents: [u8]) -> List<List<u8>> {
-  second_guest = prime - 1
-  block_size = max(contents.size.ceil_div((prime - 1) * (prime - 2) / 2), 1)
-  var parity = List.filled(prime, List.filled(block_size, u8(0)))
-  var row = List.filled_by(prime, team => team), disks = List<List<u8>>(), next = 0
-  for _ in 0..prime {
-    var disk = List<u8>()
-    for place in 1..=prime / 2 {
-      (home, away) = (row[place], row[prime - place])
-      if home == second_guest or away == second_guest { continue }
-      for i in 0..block_size {
-        byte = if next < contents.size { contents[next] } else { 0 }
-        next += 1
-        disk.push(byte)
-        parity[home][i] ^= byte
-        parity[away][i] ^= byte
-      }
-    }
-
-    disks.push(disk)
-    row.push(row.remove(0))
-  }
-
-  // In round r, the first guest meets team r.
-  List.filled_by(prime, r => if r == second_guest { copy disks[r] } else { parity[r] + disks[r] })
-}
 
 // Each stripe is written as an array of its own would be.
 fn plain_disks(prime: Int, contents: [u8]) -> List<List<List<u8>>> {

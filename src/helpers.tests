@@ -11,20 +11,36 @@ pub fn noise(size: Size) -> List<u8> {
   rng.bytes(size)
 }
 
-// Any bytes, as the contents of an array.
-pub data Given { bytes: [u8] }
-
-pub fn Given.new(bytes: [u8]) -> Given { Given { bytes } }
-
-pub Given is Source {
-  spec fn whole(self) -> [u8] { @bytes }
-  fn size(self) -> Size { @bytes.size }
-  fn fill(edit self, at: Size, edit out: [u8]) { out.copy_from(@bytes[at..at + out.size]) }
-  fn matches(edit self, at: Size, bytes: [u8]) -> Bool { bytes == @bytes[at..at + bytes.size] }
-}
-
 pub fn bytes_of<S: Source>(take contents: S) -> List<u8> {
   var bytes = List.filled(contents.size(), u8(0))
   contents.fill(0, edit bytes)
   bytes
+}
+
+// The disks as the spec describes them, a byte at a time, using none of the program's code.
+pub fn plain_stripe(prime: Int, contents: [u8]) -> List<List<u8>> {
+  second_guest = prime - 1
+  block_size = max(contents.size.ceil_div((prime - 1) * (prime - 2) / 2), 1)
+  var parity = List.filled(prime, List.filled(block_size, u8(0)))
+  var row = List.filled_by(prime, team => team), disks = List<List<u8>>(), next = 0
+  for _ in 0..prime {
+    var disk = List<u8>()
+    for place in 1..=prime / 2 {
+      (home, away) = (row[place], row[prime - place])
+      if home == second_guest or away == second_guest { continue }
+      for i in 0..block_size {
+        byte = if next < contents.size { contents[next] } else { 0 }
+        next += 1
+        disk.push(byte)
+        parity[home][i] ^= byte
+        parity[away][i] ^= byte
+      }
+    }
+
+    disks.push(disk)
+    row.push(row.remove(0))
+  }
+
+  // In round r, the first guest meets team r.
+  List.filled_by(prime, r => if r == second_guest { copy disks[r] } else { parity[r] + disks[r] })
 }

@@ -18,3 +18,15 @@ pub trait Source {
     claim @whole() == (old self).whole()
     claim if at + bytes.size <= @whole().size { result == (bytes == @whole()[at..at + bytes.size]) }
 }
+
+// Any bytes, as the contents of an array.
+pub data Given { bytes: [u8] }
+
+pub fn Given.new(bytes: [u8]) -> Given { Given { bytes } }
+
+pub Given is Source {
+  spec fn whole(self) -> [u8] { @bytes }
+  fn size(self) -> Size { @bytes.size }
+  fn fill(edit self, at: Size, edit out: [u8]) { out.copy_from(@bytes[at..at + out.size]) }
+  fn matches(edit self, at: Size, bytes: [u8]) -> Bool { bytes == @bytes[at..at + bytes.size] }
+}
