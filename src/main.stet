@@ -2,7 +2,9 @@ import cli
 import io
 import ./bulk
 import ./choice
+import ./disk_file
 import ./disks { DiskArray }
+import ./keeping
 import ./league { League, Round }
 import ./outcome { Outcome }
 import ./story
@@ -15,13 +17,15 @@ claim before DiskArray.new(_, _) { DiskArray.new never called }
 claim before io.read_stdin_line(_) { io.read_stdin_line never returned none }
 claim never uses Stdin except [io.read_stdin_line]
 
-// Stores a club's trophy records on disks laid out by a round robin, and rescues any two of them.
+// Stores a club's trophy records, or your own file, on disks laid out by a round robin, and rescues
+// any two of them.
 data Options { command: Command }
 
 type Command =
   | watch(disks: List<Text>, Story)  // smash some disks, and watch the records return
-  | play(disks: List<Text>, Story)   // smash some disks, and find each step yourself
-  | bulk(disks: List<Text>, Bulk)    // time a large rescue, without the story
+  | play(disks: List<Text>, Story)  // smash some disks, and find each step yourself
+  | bulk(disks: List<Text>, Bulk)  // time a large rescue, without the story
+  | store(file: cli.File, folder: cli.File, Store)  // keep a file on disks in a new or empty folder
 
 data Story {
   prime: Int = 7,          // how many disks: 3, 5, 7 or 11
@@ -33,9 +37,14 @@ data Bulk {
   megabytes: bulk.Megabytes = 64,  // how much to store
 }
 
+data Store {
+  prime: Int = 7,  // how many disks, which may be any odd prime up to 101
+}
+
 Options is cli.Cli { command as "COMMAND" }
 Story is cli.Cli { prime as "-p --prime" }
 Bulk is cli.Cli { prime as "-p --prime", megabytes as "-m --megabytes" }
+Store is cli.Cli { prime as "-p --prime" }
 
 fn league_of(prime: Int) -> League {
   League.of(prime) else fail cli.invalid("rescue", "--prime must be an odd prime below 65,536")
@@ -44,6 +53,11 @@ fn league_of(prime: Int) -> League {
 fn small_league_of(prime: Int) -> League {
   if League.of(prime) is some(league) and teams.can_name(league) { return league }
   fail cli.invalid("rescue", "--prime must be 3, 5, 7 or 11, though bulk takes larger ones")
+}
+
+fn stored_league_of(prime: Int) -> League {
+  if League.of(prime) is some(league) and prime <= disk_file.max_disks { return league }
+  fail cli.invalid("rescue", "--prime must be an odd prime up to 101")
 }
 
 fn disks_of(league: League, words: [Text]) -> List<Round> {
@@ -56,7 +70,8 @@ fn tell(mode: story.Mode, words: [Text], options: Story) -> Outcome {
   story.tell(mode, league, picked, options.pause)
 }
 
-fn run(command: Command) -> Outcome {
+// Returns the exit code.
+fn run(command: Command) -> u8 {
   // Each command gets what the command line asked for.
   claim before bulk.run(league, megabytes, smashed) {
     command is :bulk(words, options)
@@ -74,30 +89,30 @@ fn run(command: Command) -> Outcome {
   }
 
   match command {
-    :watch(words, options) => tell(:watch, words, options)
-    :play(words, options) => tell(:play, words, options)
+    :watch(words, options) => tell(:watch, words, options).exit_code
+    :play(words, options) => tell(:play, words, options).exit_code
     :bulk(words, options) => {
       league = league_of(options.prime)
-      bulk.run(league, options.megabytes, disks_of(league, words))
+      bulk.run(league, options.megabytes, disks_of(league, words)).exit_code
     }
+    :store(file, folder, options) =>
+      keeping.store(file.path(), folder.path(), stored_league_of(options.prime)).exit_code
   }
 }
 
 fn main() -> u8 {
-  // A command that runs to its end exits with 1 if too much was lost. Otherwise it has passed the
-  // final check, and exits with 0.
-  claim run never returned _
+  // A simulated rescue that runs to its end exits with 1 if too much was lost. Otherwise it has
+  // passed the final check, and exits with 0.
+  claim (every run(command) returned _ { command is not :watch(_, _) | :play(_, _) | :bulk(_, _) })
     or (result == 1 and DiskArray.plan failed _)
     or (result == 0 and DiskArray.plan never failed and outcome.verify returned _)
 
   options = cli.read<Options>("rescue") catch e { return cli.report(e) }
-  ending = run(options.command) catch e {
-    return match e {
+  run(options.command) catch e {
+    match e {
       cli.Error(mistake) => cli.report(mistake)
       story.NothingPicked(_) => io.report(2, "rescue: the input ended before any disk was picked")
       io.Error(reason) => io.report(2, "rescue: {reason}")
     }
   }
-
-  ending.exit_code
 }
