@@ -124,7 +124,7 @@ pub fn DiskArray.lost_disks(self) -> List<Round> {
   claim every round: Round { result.has(round) == @is_damaged(round) }
   claim every i in 1..result.size { result[i - 1] < result[i] }
 
-  @all_rounds().filter(round => not @disks[round].is_whole())
+  @league.rounds().filter(round => not @disks[round].is_whole())
 }
 
 // The rounds in which a team lacks its block, in order.
@@ -133,7 +133,7 @@ pub fn DiskArray.lost_by(self, team: Team) -> List<Round> {
   claim every i in 1..result.size { result[i - 1] < result[i] }
   claim every round: Round { (result == [round]) == @can_restore(Step { team, round }) }
 
-  lost = @all_rounds().filter(round => @league.has_block(team, round) and @is_lost(team, round))
+  lost = @league.rounds().filter(round => @league.has_block(team, round) and @is_lost(team, round))
   prove every round: Round { (lost == [round]) == @can_restore(Step { team, round }) } by {
     only_round(self, team, lost, round)
   }
@@ -239,10 +239,6 @@ pub fn DiskArray.block(self, team: Team, round: Round) -> List<u8>? {
   if @is_lost(team, round) { return none }
   proof surviving_block_is_intact(self, team, round)
   striping.block(@league, @bytes, team, round)
-}
-
-fn DiskArray.all_rounds(self) -> List<Round> {
-  List.filled_by(@league.round_count(), round => Round(round))
 }
 
 fn DiskArray.is_lost(self, team: Team, round: Round) -> Bool {

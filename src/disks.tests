@@ -209,7 +209,7 @@ test "losing every disk is reported, in little more memory than the disks hold" 
   limits = tasks.Limits { memory: 4 * layout.block_count(league) }  // Each block has one byte.
   tasks.isolated(limits, f: () => {
     var array = DiskArray(league, records.ledger(1000))
-    lost = array.all_rounds()
+    lost = array.league.rounds()
     array.smash_all(lost)
     expect array.rebuild() fails Unrecoverable { lost_disks: lost }
   })

@@ -1,6 +1,9 @@
 import random
+import ./disk_file { max_disks }
 import ./league { League }
 import ./source { Source }
+import ./survey { DiskFile }
+import ./volume { Volume }
 
 pub const small_primes = [3, 5, 7, 11, 13]
 
@@ -43,4 +46,10 @@ pub fn plain_stripe(prime: Int, contents: [u8]) -> List<List<u8>> {
 
   // In round r, the first guest meets team r.
   List.filled_by(prime, r => if r == second_guest { copy disks[r] } else { parity[r] + disks[r] })
+}
+
+// What a folder has under each disk's name, just after a store.
+pub fn files_of(prime: Int, contents: [u8]) -> List<DiskFile> {
+  volume = Volume(league_of(prime), contents)
+  List.filled_by(max_disks, round => if round < prime { some(volume.image(round)) } else { none })
 }

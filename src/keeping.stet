@@ -2,7 +2,7 @@
 import io
 import ./disk_file { max_file_size }
 import ./disk_folder
-import ./league { League, Round }
+import ./league { League }
 import ./volume { Volume }
 
 pub table Ending | exit_code: u8 {
@@ -15,8 +15,9 @@ pub fn store(file: Path, path: Path, league: League) -> Ending {
   _lock = folder.lock()
   if not folder.list_names().is_empty() { fail io.error(path, :not_empty) }
 
-  rounds = List.filled_by(league.round_count(), round => Round(round))
-  disk_folder.write(folder, volume, rounds, :nothing)
-  Console.print("Stored {volume.label.size.with_noun("byte", "bytes")} on {rounds.size} disks.")
+  disk_folder.write(folder, volume, league.rounds(), :nothing)
+  Console.print(
+    "Stored {volume.label.size.with_noun("byte", "bytes")} on {league.round_count()} disks."
+  )
   :done
 }

@@ -35,6 +35,7 @@ pub fn League.member_count(self) -> Int { @prime - 1 }
 pub fn League.first_guest(self) -> Team { @prime }
 pub fn League.second_guest(self) -> Team { @prime - 1 }
 pub fn League.is_member(self, team: Team) -> Bool { team < @member_count() }
+pub fn League.rounds(self) -> List<Round> { List.filled_by(@round_count(), round => Round(round)) }
 
 // Whether these are some of the league's rounds, in order and with none repeated.
 pub spec fn League.are_rounds_in_order(self, rounds: [Round]) -> Bool {

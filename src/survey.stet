@@ -1,0 +1,66 @@
+// Works out which of a folder's disks are sound, from their bytes alone.
+import parallel
+import ./disk_file { Label, is_disk, max_disks }
+import ./league { Round }
+
+// What's under one disk's name, or none if there's no such file.
+pub type DiskFile = List<u8>?
+
+pub data NoSoundDisk {}
+
+// Both disks are sound, but they come from different stores.
+pub data MixedStores { first: Round, second: Round }
+
+pub spec fn is_sound(files: [DiskFile], label: Label, round: Round) -> Bool {
+  round < files.size and files[round] is some(image) and is_disk(image, label, round)
+}
+
+// It has a file for every name that a disk could have, even past the end of this set.
+pub type Survey {
+  pub readonly label: Label,
+  pub readonly files: List<DiskFile>,
+  pub readonly lost: List<Round>,
+}
+  claim @files.size == max_disks and @label.league.are_rounds_in_order(@lost)
+  claim every round in 0..@label.league.round_count() {
+    @lost.has(round) == not is_sound(@files, @label, round)
+  }
+
+pub fn Survey.new(take files: List<DiskFile>) -> Survey fails NoSoundDisk | MixedStores {
+  require files.size == max_disks
+
+  // It succeeds just when some disk is sound, and all that are agree.
+  claim if succeeds {
+    result.files == files and any round in 0..max_disks { is_sound(files, result.label, round) }
+  }
+
+  claim every round in 0..max_disks {
+    every label: Label {
+      if is_sound(files, label, round) { fails MixedStores or (succeeds and result.label == label) }
+    }
+  }
+
+  claim if fails MixedStores { first, second } {
+    any a: Label {
+      any b: Label {
+        a != b and is_sound(files, a, first) and is_sound(files, b, second)
+      }
+    }
+  }
+
+  labels = parallel.filled_by(max_disks, round => label_of(files, round))
+  first = labels.find_where(label => label is not none) else fail NoSoundDisk {}
+  label = labels[first] else panic("it was just found")
+  if labels.find_where(other => other is not none and other != label) is some(second) {
+    fail MixedStores { first, second }
+  }
+
+  lost = label.league.rounds().filter(round => labels[round] is none)
+  Survey { label, files, lost }
+}
+
+fn label_of(files: [DiskFile], round: Round) -> Label? {
+  claim every label: Label { (result == label) == is_sound(files, label, round) }
+
+  disk_file.verify(try files[round], round)
+}
