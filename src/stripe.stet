@@ -151,6 +151,23 @@ inline fn Stripe.put_block(self, edit bytes: [u8], team: Team, disk: Round, bloc
   }
 }
 
+// Returns the first `size` bytes of the data, for a stripe that has all of it.
+pub fn Stripe.read(self, bytes: [u8], size: Size) -> List<u8> {
+  proved require bytes.size == @size(), @start == 0, size <= @data_size()
+  claim result.size == size and @holds(bytes, result)
+
+  var contents = List<u8>()
+  contents.reserve(size)
+  for round in 0..@league.round_count() {
+    invariant contents.size == min(@data_before(round), size)
+    invariant every at, byte in contents { bytes.get(@position_of(at)) == byte }
+
+    contents.extend(data_in(bytes, self, round).first_items(size - contents.size))
+  }
+
+  contents
+}
+
 pub fn Stripe.wipe(self, edit bytes: [u8], disk: Round) {
   claim @is_wiped(old bytes, bytes, disk)
 

@@ -59,6 +59,21 @@ pub fn Survey.new(take files: List<DiskFile>) -> Survey fails NoSoundDisk | Mixe
   Survey { label, files, lost }
 }
 
+// Each disk's blocks in turn, with zeros for those that are lost.
+pub fn Survey.into_blocks(take self) -> List<u8> {
+  size = @label.blocks_size()
+  count = @label.league.round_count()
+  var blocks = List.filled(count * size, u8(0)), files = take @files
+  for round in 0..count {
+    // Each file is dropped as it's copied, so that the disks aren't held twice.
+    if files[round].take() is some(image) and not @lost.has(round) {
+      blocks.chunk(round, size).copy_from(disk_file.blocks_in(image))
+    }
+  }
+
+  blocks
+}
+
 fn label_of(files: [DiskFile], round: Round) -> Label? {
   claim every label: Label { (result == label) == is_sound(files, label, round) }
 
