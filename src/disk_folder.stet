@@ -2,11 +2,36 @@
 import file_changes { SaveOptions }
 import io
 import system { Overwrite }
+import ./disk_file { header_size, max_disks }
 import ./league { Round }
+import ./survey { DiskFile, Survey }
 import ./volume { Volume }
 import ./wording
 
 pub fn disk_name(round: Round) -> Text { "disk-{wording.disk_number(round)}" }
+
+// Each disk is only read once, so the bytes that are used are the ones that were found to be sound.
+pub fn read(folder: io.Folder) -> Survey {
+  var files = List<DiskFile>()
+  for round in 0..max_disks { files.push(read_disk(folder, round)) }
+  Survey(files)
+}
+
+// What plainly isn't this disk is given as empty, since it may be huge, or not a file at all.
+fn read_disk(folder: io.Folder, round: Round) -> DiskFile {
+  file = folder.open(disk_name(round)) catch e {
+    match e.reason {
+      :missing => return none
+      :link | :is_folder | :not_file => return []
+      else => fail e
+    }
+  }
+
+  header = file.read_exact(0, header_size) else return []
+  label = disk_file.read_header(header, round) else return []
+  if file.size() != label.disk_size() { return [] }
+  file.read_all(label.disk_size())
+}
 
 // Each disk is written under another name and then renamed, so it appears whole or not at all, and
 // a link at its name can't lead the write to a sound disk.

@@ -2,11 +2,17 @@
 import io
 import ./disk_file { max_file_size }
 import ./disk_folder
+import ./disks { Unrecoverable }
 import ./league { League }
+import ./rescue
+import ./survey { Survey }
 import ./volume { Volume }
+import ./wording
 
 pub table Ending | exit_code: u8 {
   done           | 0
+  unrecoverable  | 1
+  rescuable      | 3
 }
 
 pub fn store(file: Path, path: Path, league: League) -> Ending {
@@ -20,4 +26,53 @@ pub fn store(file: Path, path: Path, league: League) -> Ending {
     "Stored {volume.label.size.with_noun("byte", "bytes")} on {league.round_count()} disks."
   )
   :done
+}
+
+// It really rescues the file, in memory, before it says that it can.
+pub fn check(path: Path) -> Ending {
+  found = inspect(path) catch survey.NoSoundDisk(_) { return none_sound(:output) }
+  (league, lost) = (found.label.league, found.lost)
+  _ = report_and_rescue(found, :output) else return :unrecoverable
+  if lost.is_empty() { return all_sound(league) }
+  Console.print("The file can be rescued.")
+  :rescuable
+}
+
+fn inspect(path: Path) -> Survey {
+  folder = io.Folder.open_to_read(path)
+  _lock = folder.lock(shared: true)
+  disk_folder.read(folder)
+}
+
+// Reports the lost disks, and returns the stored file unless there are too many.
+fn report_and_rescue(take found: Survey, stream: Stream) -> List<u8>? {
+  for round in found.lost {
+    state = if found.files[round] is none { "missing" } else { "damaged" }
+    stream.print("Disk {wording.disk_number(round)} is {state}.")
+  }
+
+  rescue.contents_of(found) catch Unrecoverable(e) {
+    stream.print(wording.unrecoverable(e.lost_disks))
+    return none
+  }
+}
+
+fn none_sound(stream: Stream) -> Ending {
+  stream.print("Unrecoverable: no sound disk was found.")
+  :unrecoverable
+}
+
+fn all_sound(league: League) -> Ending {
+  Console.print("All {league.round_count()} disks are sound.")
+  :done
+}
+
+// Where a command's reports go.
+type Stream = output | error
+
+fn Stream.print(self, line: Str) {
+  match self {
+    :output => Console.print(line)
+    :error => io.print_error(line)
+  }
 }

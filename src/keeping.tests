@@ -1,4 +1,6 @@
-import server/scenarios { CommandResult, main_host, read_file_bytes, run_command, write_file }
+import server/scenarios {
+  CommandResult, main_host, read_file_bytes, remove_file, run_command, write_file,
+}
 import ./helpers { league_of, noise }
 import ./main
 
@@ -6,6 +8,19 @@ const cups = "1971 Lost Ball Urn  Nell Ivers\n1974 Muddy Sock     Fay Tanaka\nen
 
 fn with_tool(scene: fn()) {
   scenarios.run(main.main, autostart: false, files: [("cups.txt", cups), ("other.txt", "x")], scene)
+}
+
+// Starts with the cups stored on five disks in club.
+fn with_club(scene: fn()) {
+  with_tool(() => {
+    expect run_command("store cups.txt club -p 5")
+      == CommandResult { stdout: "Stored 65 bytes on 5 disks.\n" }
+    scene()
+  })
+}
+
+fn copy_file(from: Str, to: Str) {
+  write_file(to, read_file_bytes(from) else panic("no such file"))
 }
 
 fn all_files() -> Map<Text, List<u8>> { main_host().edit_disk(disk => copy disk.files) }
@@ -51,5 +66,79 @@ test "store makes no folder for a bad prime or a missing file" with scenarios {
 
     expect run_harmless("store gone club") == refusal("\"gone\": no such file or folder")
     expect not main_host().edit_disk(disk => disk.is_folder("club"))
+  })
+}
+
+const readers = ["check club"]
+
+// What a command gives if it reports these lines.
+fn reported(command: Str, exit_code: Int, lines: [Str]) -> CommandResult {
+  text = "{lines.join("\n")}\n"
+  if command.starts_with("fetch") {
+    CommandResult { exit_code, stderr: text }
+  } else {
+    CommandResult { exit_code, stdout: text }
+  }
+}
+
+test "check reports the lost disks in order, and ignores other names" with scenarios {
+  with_club(() => {
+    for name in ["disk-0", "disk-02", "disk-6", "disk-7/x", "disk-102", "Disk-1", "notes"] {
+      copy_file("club/disk-2", "club/{name}")
+    }
+
+    expect run_harmless("check club") == CommandResult { stdout: "All 5 disks are sound.\n" }
+    copy_file("club/disk-2", "club/disk-5")
+    remove_file("club/disk-2")
+    expect run_harmless("check club") == reported("check", 3, [
+      "Disk 2 is missing.",
+      "Disk 5 is damaged.",
+      "The file can be rescued.",
+    ])
+  })
+}
+
+test "a third loss is unrecoverable" with scenarios {
+  command = each(readers)
+  with_club(() => {
+    remove_file("club/disk-1")
+    write_file("club/disk-4", "")
+    remove_file("club/disk-5")
+    expect run_harmless(command) == reported(command, 1, [
+      "Disk 1 is missing.",
+      "Disk 4 is damaged.",
+      "Disk 5 is missing.",
+      "Unrecoverable: disks 1, 4 and 5 are lost, and parity can only make up for two.",
+    ])
+  })
+}
+
+test "with no sound disk, there's only one line" with scenarios {
+  command = each(readers)
+  with_tool(() => {
+    write_file("club/{each("disk-1", "notes")}", "never stored\n")
+    expect run_harmless(command)
+      == reported(command, 1, ["Unrecoverable: no sound disk was found."])
+  })
+}
+
+test "disks from different stores are refused" with scenarios {
+  command = each(readers)
+  (other, number) = each(("other.txt away -p 5", 4), ("cups.txt away", 4), ("cups.txt away", 7))
+  with_club(() => {
+    expect run_command("store {other}").exit_code == 0
+    copy_file("away/disk-{number}", "club/disk-{number}")
+    remove_file("club/disk-1")
+    expect run_harmless(command) == refusal("disks 2 and {number} come from different stores")
+  })
+}
+
+test "a missing folder, or a disk that can't be read, stops the command" with scenarios {
+  command = each(readers)
+  with_club(() => {
+    expect run_harmless(command.replace("club", "gone"))
+      == refusal("\"gone\": no such file or folder")
+    main_host().edit_disk(disk => { disk.denied = ["club/disk-3"] })
+    expect run_harmless(command) == refusal("\"club/disk-3\": access is denied")
   })
 }

@@ -7,7 +7,9 @@ import ./disks { DiskArray }
 import ./keeping
 import ./league { League, Round }
 import ./outcome { Outcome }
+import ./rescue
 import ./story
+import ./survey
 import ./teams
 
 // The records are only written once, so the array that's checked is the one that was smashed.
@@ -26,6 +28,7 @@ type Command =
   | play(disks: List<Text>, Story)  // smash some disks, and find each step yourself
   | bulk(disks: List<Text>, Bulk)  // time a large rescue, without the story
   | store(file: cli.File, folder: cli.File, Store)  // keep a file on disks in a new or empty folder
+  | check(folder: cli.File)  // find the missing and damaged disks in a folder
 
 data Story {
   prime: Int = 7,          // how many disks: 3, 5, 7 or 11
@@ -97,6 +100,7 @@ fn run(command: Command) -> u8 {
     }
     :store(file, folder, options) =>
       keeping.store(file.path(), folder.path(), stored_league_of(options.prime)).exit_code
+    :check(folder) => keeping.check(folder.path()).exit_code
   }
 }
 
@@ -112,6 +116,8 @@ fn main() -> u8 {
     match e {
       cli.Error(mistake) => cli.report(mistake)
       story.NothingPicked(_) => io.report(2, "rescue: the input ended before any disk was picked")
+      survey.MixedStores(reason) => io.report(2, "rescue: {reason}")
+      rescue.WrongDigest(reason) => io.report(2, "rescue: {reason}")
       io.Error(reason) => io.report(2, "rescue: {reason}")
     }
   }

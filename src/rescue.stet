@@ -9,6 +9,12 @@ import ./zigzag
 // It takes a disk that was edited and then given a new checksum.
 pub data WrongDigest {}
 
+pub WrongDigest is Shown {
+  fn text(self) -> LogLine {
+    "the disks pass their checksums, but don't hold the stored file"
+  }
+}
+
 // Whether each disk that isn't lost has its part of these blocks.
 spec fn survives(found: Survey, blocks: [u8]) -> Bool {
   size = found.label.blocks_size()

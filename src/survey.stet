@@ -2,6 +2,7 @@
 import parallel
 import ./disk_file { Label, is_disk, max_disks }
 import ./league { Round }
+import ./wording { disk_number }
 
 // What's under one disk's name, or none if there's no such file.
 pub type DiskFile = List<u8>?
@@ -10,6 +11,12 @@ pub data NoSoundDisk {}
 
 // Both disks are sound, but they come from different stores.
 pub data MixedStores { first: Round, second: Round }
+
+pub MixedStores is Shown {
+  fn text(self) -> LogLine {
+    "disks {disk_number(@first)} and {disk_number(@second)} come from different stores"
+  }
+}
 
 pub spec fn is_sound(files: [DiskFile], label: Label, round: Round) -> Bool {
   round < files.size and files[round] is some(image) and is_disk(image, label, round)
