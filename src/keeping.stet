@@ -3,7 +3,7 @@ import io
 import ./disk_file { max_file_size }
 import ./disk_folder
 import ./disks { Unrecoverable }
-import ./league { League }
+import ./league { League, Round }
 import ./rescue
 import ./survey { Survey }
 import ./volume { Volume }
@@ -13,6 +13,14 @@ pub table Ending | exit_code: u8 {
   done           | 0
   unrecoverable  | 1
   rescuable      | 3
+}
+
+pub data NameOfDisk { round: Round }
+
+pub NameOfDisk is Shown {
+  fn text(self) -> LogLine {
+    "that file would take the place of disk {wording.disk_number(@round)}"
+  }
 }
 
 pub fn store(file: Path, path: Path, league: League) -> Ending {
@@ -36,6 +44,25 @@ pub fn check(path: Path) -> Ending {
   if lost.is_empty() { return all_sound(league) }
   Console.print("The file can be rescued.")
   :rescuable
+}
+
+// Nothing is written until all of the file is back, and has been checked.
+pub fn fetch(path: Path, target: Path?) -> Ending {
+  if target is some(file) and io.exists(file) { fail io.error(file, :exists) }
+  found = inspect(path) catch survey.NoSoundDisk(_) { return none_sound(:error) }
+  if target is some(file) { refuse_disk_name(file, path, found) }
+  contents = report_and_rescue(found, :error) else return :unrecoverable
+  if target is some(file) { io.save_new(file, contents) } else { io.write_stdout(contents) }
+  :done
+}
+
+// A file in a missing disk's place would be a damaged disk, which the next repair would replace.
+fn refuse_disk_name(file: Path, path: Path, found: Survey) {
+  for round in found.lost {
+    if found.files[round] is none and io.is_within(file, "{path}/{disk_folder.disk_name(round)}") {
+      fail NameOfDisk { round }
+    }
+  }
 }
 
 fn inspect(path: Path) -> Survey {

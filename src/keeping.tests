@@ -1,5 +1,5 @@
 import server/scenarios {
-  CommandResult, main_host, read_file_bytes, remove_file, run_command, write_file,
+  CommandResult, main_host, read_file_bytes, remove_file, run_command, start_command, write_file,
 }
 import ./helpers { league_of, noise }
 import ./main
@@ -69,7 +69,7 @@ test "store makes no folder for a bad prime or a missing file" with scenarios {
   })
 }
 
-const readers = ["check club"]
+const readers = ["check club", "fetch club", "fetch club out"]
 
 // What a command gives if it reports these lines.
 fn reported(command: Str, exit_code: Int, lines: [Str]) -> CommandResult {
@@ -140,5 +140,43 @@ test "a missing folder, or a disk that can't be read, stops the command" with sc
       == refusal("\"gone\": no such file or folder")
     main_host().edit_disk(disk => { disk.denied = ["club/disk-3"] })
     expect run_harmless(command) == refusal("\"club/disk-3\": access is denied")
+  })
+}
+
+test "fetch gives any bytes back, and reports to standard error" with scenarios {
+  contents = noise(each(0, 1, 5000))
+  with_tool(() => {
+    write_file("noise", contents)
+    expect run_command("store noise club").exit_code == 0
+    remove_file("club/disk-2")
+    write_file("club/disk-7", "scribble")
+    expected = reported("fetch", 0, ["Disk 2 is missing.", "Disk 7 is damaged."])
+
+    var files = all_files()
+    files["out"] = contents
+    expect run_command("fetch club out") == expected
+    printing = start_command("fetch club")
+    expect printing.wait_for_exit(1m) == 0
+    expect printing.stdout_bytes() == contents and printing.stderr() == expected.stderr
+    expect all_files() == files
+  })
+}
+
+test "fetch refuses a file that exists, or a missing disk's name" with scenarios {
+  with_club(() => {
+    remove_file("club/disk-2")
+    for file in ["other.txt", "club", "club/disk-1"] {
+      expect run_harmless("fetch club {file}") == refusal("\"{file}\": it already exists")
+    }
+
+    for file in ["club/disk-2", "./club/../club/disk-2"] {
+      expect run_harmless("fetch club {file}")
+        == refusal("that file would take the place of disk 2")
+    }
+
+    for file in ["disk-2", "club/disk-22", "club/cups.txt"] {
+      expect run_command("fetch club {file}").exit_code == 0
+      expect read_file_bytes(file) == cups.bytes
+    }
   })
 }

@@ -29,6 +29,7 @@ type Command =
   | bulk(disks: List<Text>, Bulk)  // time a large rescue, without the story
   | store(file: cli.File, folder: cli.File, Store)  // keep a file on disks in a new or empty folder
   | check(folder: cli.File)  // find the missing and damaged disks in a folder
+  | fetch(folder: cli.File, file: cli.File?)  // get the stored file back, or print it
 
 data Story {
   prime: Int = 7,          // how many disks: 3, 5, 7 or 11
@@ -101,6 +102,7 @@ fn run(command: Command) -> u8 {
     :store(file, folder, options) =>
       keeping.store(file.path(), folder.path(), stored_league_of(options.prime)).exit_code
     :check(folder) => keeping.check(folder.path()).exit_code
+    :fetch(folder, file) => keeping.fetch(folder.path(), file?.path()).exit_code
   }
 }
 
@@ -118,6 +120,7 @@ fn main() -> u8 {
       story.NothingPicked(_) => io.report(2, "rescue: the input ended before any disk was picked")
       survey.MixedStores(reason) => io.report(2, "rescue: {reason}")
       rescue.WrongDigest(reason) => io.report(2, "rescue: {reason}")
+      keeping.NameOfDisk(reason) => io.report(2, "rescue: {reason}")
       io.Error(reason) => io.report(2, "rescue: {reason}")
     }
   }
