@@ -65,6 +65,20 @@ fn refuse_disk_name(file: Path, path: Path, found: Survey) {
   }
 }
 
+// The lost disks are made from the rescued file, by the same code that first made them.
+pub fn repair(path: Path) -> Ending {
+  folder = io.Folder.open_to_edit(path)
+  _lock = folder.lock()
+  found = disk_folder.read(folder) catch survey.NoSoundDisk(_) { return none_sound(:output) }
+  (league, lost) = (found.label.league, found.lost)
+  contents = report_and_rescue(found, :output) else return :unrecoverable
+  if lost.is_empty() { return all_sound(league) }
+
+  disk_folder.write(folder, Volume(league, contents), lost, :link)
+  Console.print("Rebuilt {wording.disks(lost)}.")
+  :done
+}
+
 fn inspect(path: Path) -> Survey {
   folder = io.Folder.open_to_read(path)
   _lock = folder.lock(shared: true)

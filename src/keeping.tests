@@ -69,7 +69,7 @@ test "store makes no folder for a bad prime or a missing file" with scenarios {
   })
 }
 
-const readers = ["check club", "fetch club", "fetch club out"]
+const readers = ["check club", "fetch club", "fetch club out", "repair club"]
 
 // What a command gives if it reports these lines.
 fn reported(command: Str, exit_code: Int, lines: [Str]) -> CommandResult {
@@ -178,5 +178,63 @@ test "fetch refuses a file that exists, or a missing disk's name" with scenarios
       expect run_command("fetch club {file}").exit_code == 0
       expect read_file_bytes(file) == cups.bytes
     }
+  })
+}
+
+test "repair makes every disk as it was first written" with scenarios {
+  (first, second) = (each(1..=5), each(1..=5))
+  with_club(() => {
+    write_file("club/notes.txt", "not a disk")
+    before = all_files()
+    write_file("club/disk-{first}", "scribble")
+    remove_file("club/disk-{second}")
+    result = run_command("repair club")
+    expect result.exit_code == 0 and all_files() == before
+    disks = if first == second {
+      "disk {first}"
+    } else {
+      "disks {min(first, second)} and {max(first, second)}"
+    }
+
+    expect result.stdout.ends_with(".\nRebuilt {disks}.\n")
+    expect run_harmless("repair club") == CommandResult { stdout: "All 5 disks are sound.\n" }
+  })
+}
+
+test "a disk with a forged checksum stops every command" with scenarios {
+  command = each(readers)
+  with_club(() => {
+    write_file("club/disk-2", disk_file.seal(Volume(league_of(5), cups).label, 1, noise(22)))
+    expect run_harmless(command)
+      == refusal("the disks pass their checksums, but don't hold the stored file")
+  })
+}
+
+test "the ticket's story" with scenarios {
+  with_club(() => {
+    write_file("cups.txt", "something else\n")
+    expect run_harmless("store cups.txt club") == refusal("\"club\": the folder isn't empty")
+
+    write_file("club/disk-2", "scribble\n")
+    write_file("club/disk-5", "")
+    write_file("club/notes.txt", "not a disk\n")
+    lost = "Disk 2 is damaged.\nDisk 5 is damaged.\n"
+    expect run_harmless("check club")
+      == CommandResult { exit_code: 3, stdout: "{lost}The file can be rescued.\n" }
+    expect run_command("repair club") == CommandResult { stdout: "{lost}Rebuilt disks 2 and 5.\n" }
+    expect run_harmless("check club") == CommandResult { stdout: "All 5 disks are sound.\n" }
+
+    write_file("club/disk-1", "x")
+    write_file("club/disk-3", "y")
+    expect run_harmless("fetch club")
+      == CommandResult { stdout: cups, stderr: "Disk 1 is damaged.\nDisk 3 is damaged.\n" }
+
+    write_file("club/disk-4", "z")
+    expect run_harmless("repair club") == reported("repair", 1, [
+      "Disk 1 is damaged.",
+      "Disk 3 is damaged.",
+      "Disk 4 is damaged.",
+      "Unrecoverable: disks 1, 3 and 4 are lost, and parity can only make up for two.",
+    ])
   })
 }

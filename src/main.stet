@@ -30,6 +30,7 @@ type Command =
   | store(file: cli.File, folder: cli.File, Store)  // keep a file on disks in a new or empty folder
   | check(folder: cli.File)  // find the missing and damaged disks in a folder
   | fetch(folder: cli.File, file: cli.File?)  // get the stored file back, or print it
+  | repair(folder: cli.File)  // rewrite the missing and damaged disks
 
 data Story {
   prime: Int = 7,          // how many disks: 3, 5, 7 or 11
@@ -103,6 +104,7 @@ fn run(command: Command) -> u8 {
       keeping.store(file.path(), folder.path(), stored_league_of(options.prime)).exit_code
     :check(folder) => keeping.check(folder.path()).exit_code
     :fetch(folder, file) => keeping.fetch(folder.path(), file?.path()).exit_code
+    :repair(folder) => keeping.repair(folder.path()).exit_code
   }
 }
 
