@@ -10,6 +10,11 @@ import ./wording
 
 pub fn disk_name(round: Round) -> Text { "disk-{wording.disk_number(round)}" }
 
+// Waits for this command's turn. A drive that has no locks can still be used, without turns.
+pub fn lock(folder: io.Folder, is_shared: Bool = false) -> io.Lock? {
+  folder.lock(shared: is_shared) catch io.Error { reason: :unsupported, .. } { return none }
+}
+
 // Each disk is only read once, so the bytes that are used are the ones that were found to be sound.
 pub fn read(folder: io.Folder) -> Survey {
   var files = List<DiskFile>()
@@ -40,6 +45,7 @@ pub fn write(folder: io.Folder, volume: Volume, rounds: [Round], overwrite: Over
   file_changes.save_many(
     batch => for round in rounds {
       batch.stage(folder, disk_name(round), options, add => add(volume.image(round)))
+      batch.commit()
     }
   )
 }

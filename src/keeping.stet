@@ -26,7 +26,7 @@ pub NameOfDisk is Shown {
 pub fn store(file: Path, path: Path, league: League) -> Ending {
   volume = Volume(league, io.read(file, max_file_size))
   folder = io.Folder.open_or_create(path)
-  _lock = folder.lock()
+  _lock = disk_folder.lock(folder)
   if not folder.list_names().is_empty() { fail io.error(path, :not_empty) }
 
   disk_folder.write(folder, volume, league.rounds(), :nothing)
@@ -68,11 +68,14 @@ fn refuse_disk_name(file: Path, path: Path, found: Survey) {
 // The lost disks are made from the rescued file, by the same code that first made them.
 pub fn repair(path: Path) -> Ending {
   folder = io.Folder.open_to_edit(path)
-  _lock = folder.lock()
+  _lock = disk_folder.lock(folder)
   found = disk_folder.read(folder) catch survey.NoSoundDisk(_) { return none_sound(:output) }
   (league, lost) = (found.label.league, found.lost)
   contents = report_and_rescue(found, :output) else return :unrecoverable
-  if lost.is_empty() { return all_sound(league) }
+  if lost.is_empty() {
+    folder.sync()  // An earlier run may have been stopped just before it did this.
+    return all_sound(league)
+  }
 
   disk_folder.write(folder, Volume(league, contents), lost, :link)
   Console.print("Rebuilt {wording.disks(lost)}.")
@@ -81,7 +84,7 @@ pub fn repair(path: Path) -> Ending {
 
 fn inspect(path: Path) -> Survey {
   folder = io.Folder.open_to_read(path)
-  _lock = folder.lock(shared: true)
+  _lock = disk_folder.lock(folder, is_shared: true)
   disk_folder.read(folder)
 }
 

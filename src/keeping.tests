@@ -1,5 +1,6 @@
 import server/scenarios {
-  CommandResult, main_host, read_file_bytes, remove_file, run_command, start_command, write_file,
+  CommandResult, check_all_or_nothing, check_concurrent, main_host, read_file_bytes, remove_file,
+  run_command, start_command, write_file,
 }
 import ./helpers { league_of, noise }
 import ./main
@@ -236,5 +237,71 @@ test "the ticket's story" with scenarios {
       "Disk 4 is damaged.",
       "Unrecoverable: disks 1, 3 and 4 are lost, and parity can only make up for two.",
     ])
+  })
+}
+
+test "whatever fails, repair writes a disk whole or not at all" with scenarios {
+  with_club(() => {
+    write_file("club/disk-2", "scribble")
+    check_all_or_nothing("repair club", reads: ["check club", "fetch club"])
+  })
+}
+
+test "whatever fails, fetch leaves no partial file" with scenarios {
+  with_club(() => {
+    remove_file("club/disk-2")
+    check_all_or_nothing("fetch club out")
+  })
+}
+
+test "a full disk is reported, and nothing is left behind" with scenarios {
+  (command, file) = each(
+    ("store cups.txt new", "new/disk-1"),
+    ("fetch club out", "out"),
+    ("repair club", "club/disk-2"),
+  )
+  with_club(() => {
+    write_file("club/disk-2", "scribble")
+    main_host().edit_disk(disk => { disk.free_bytes = 10 })
+    result = run_harmless(command)
+    expect result.exit_code == 2
+    expect result.stderr.lines().last() == "rescue: \"{file}\": the disk is full"
+  })
+}
+
+test "two stores at once can't mix their disks" with scenarios {
+  with_tool(() => check_concurrent("store cups.txt club -p 3", "store other.txt club -p 5"))
+}
+
+test "a command beside a repair acts as if it ran before or after" with scenarios {
+  command = each(readers)
+  with_club(() => {
+    write_file("club/disk-2", "scribble")
+    remove_file("club/disk-4")
+    check_concurrent("repair club", command)
+  })
+}
+
+test "a drive that has no locks can still be used" with scenarios {
+  with_tool(() => {
+    main_host().edit_disk(disk => { disk.has_flock = false })
+    expect run_command("store cups.txt club").exit_code == 0
+    remove_file("club/disk-2")
+    expect run_command("repair club").exit_code == 0
+    expect run_command("fetch club") == CommandResult { stdout: cups }
+  })
+}
+
+test "a store that fails halfway leaves only sound disks, and says so" with scenarios {
+  passing = each(0..25)
+  with_tool(() => {
+    main_host().edit_disk(disk => { disk.failing_changes = [passing] })
+    result = run_command("store cups.txt club -p 3")
+    expect result.exit_code == if result.stderr.is_empty() { 0 } else { 2 }
+    for round in 0..3 {
+      image = read_file_bytes("club/disk-{round + 1}")
+      expect image == Volume(league_of(3), cups).image(round)
+        or (image is none and result.exit_code == 2)
+    }
   })
 }
