@@ -1,0 +1,63 @@
+#!/bin/sh
+# Keeps real files with the built program: links and pipes, the time for 64 MB, and the largest file.
+# The time limit is for an optimized build, which `stet test --scripts` only makes with --thorough.
+set -e
+
+# Usage: exits CODE ARGS...
+exits() {
+  expected=$1
+  shift
+  code=0
+  "$PROGRAM" "$@" || code=$?
+  test "$code" -eq "$expected"
+}
+
+# Usage: rescue FILE PRIME. It loses two disks, and sets ms to the time that fetching took.
+rescue() {
+  "$PROGRAM" store "$1" disks -p "$2"
+  mv disks/disk-1 first
+  third=$(cksum < disks/disk-3)
+  printf scribble | dd of=disks/disk-3 bs=1 seek=500000 conv=notrunc status=none
+  exits 3 check disks
+
+  began=$(date +%s%N)
+  "$PROGRAM" fetch disks > /dev/null
+  ms=$((($(date +%s%N) - began) / 1000000))
+  echo "Fetched $1 from $2 disks in $ms ms."
+
+  "$PROGRAM" fetch disks fetched
+  cmp fetched "$1"
+  "$PROGRAM" repair disks
+  cmp first disks/disk-1
+  test "$(cksum < disks/disk-3)" = "$third"
+  rm -r disks first fetched
+}
+
+# Repairing a link to a sound disk mustn't write through it.
+echo cups > cups
+"$PROGRAM" store cups club
+"$PROGRAM" store cups twin
+ln -sf disk-3 club/disk-2
+ln -f club/disk-5 club/disk-4
+"$PROGRAM" repair club
+diff club twin
+
+# A pipe isn't waited for, and a huge disk isn't read.
+rm club/disk-1
+mkfifo club/disk-1
+truncate -s 100G club/disk-2
+test "$("$PROGRAM" fetch club)" = cups
+exits 2 repair club
+exits 2 fetch twin > /dev/full
+
+head -c 64000000 /dev/urandom > medium
+for prime in 3 7 101; do
+  rescue medium "$prime"
+  test "$ms" -lt 1000
+done
+
+head -c 1000000000 /dev/urandom > largest
+rescue largest 7
+printf x >> largest
+exits 2 store largest disks
+test ! -e disks
