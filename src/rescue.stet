@@ -1,7 +1,11 @@
 // Gets a stored file back from its sound disks.
+part proofs/rescue
+
 import sha256 { sha256, sha256_of }
-import ./disk_file { blocks_in }
+import ./blocks { lies_between }
 import ./disks { Unrecoverable }
+import ./layout
+import ./league { Round }
 import ./survey { Survey }
 import ./volume { is_stored }
 import ./zigzag
@@ -15,16 +19,6 @@ pub WrongDigest is Shown {
   }
 }
 
-// Whether each disk that isn't lost has its part of these blocks.
-spec fn survives(found: Survey, blocks: [u8]) -> Bool {
-  size = found.label.blocks_size()
-  every round in 0..found.label.league.round_count() {
-    found.lost.has(round)
-      or (found.files[round] is some(image)
-        and blocks.slice(round * size, (round + 1) * size) == blocks_in(image))
-  }
-}
-
 pub fn contents_of(take found: Survey) -> List<u8> fails Unrecoverable | WrongDigest {
   spec before = old found
   claim (fails Unrecoverable) == (before.lost.size > 2)
@@ -35,7 +29,7 @@ pub fn contents_of(take found: Survey) -> List<u8> fails Unrecoverable | WrongDi
     every stored: List<u8> {
       if before.lost.size <= 2
           and is_stored(before.label, written, stored)
-          and survives(before, written) {
+          and before.agrees_with(written) {
         succeeds and result == stored
       }
     }
@@ -48,9 +42,20 @@ pub fn contents_of(take found: Survey) -> List<u8> fails Unrecoverable | WrongDi
 
   (label, lost) = (found.label, found.lost)
   plan = zigzag.plan(label.league, lost) else fail Unrecoverable { lost_disks: lost }
-  var blocks = found.into_blocks()
-  label.stripe().rebuild(edit blocks, lost, plan)
-  contents = label.stripe().read(blocks, label.size)
+  var bytes = found.into_blocks()
+  spec gathered = bytes
+  label.stripe().rebuild(edit bytes, lost, plan)
+  contents = label.stripe().read(bytes, label.size)
+  prove every written: List<u8> {
+    every stored: List<u8> {
+      if is_stored(label, written, stored) and before.agrees_with(written) {
+        identical(contents, stored)
+      }
+    }
+  } by {
+    comes_back(before, gathered, bytes, contents, written, stored)
+  }
+
   if sha256(contents) != label.digest { fail WrongDigest {} }
   contents
 }

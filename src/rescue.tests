@@ -1,4 +1,5 @@
 import ./helpers { files_of, noise, small_primes }
+import ./disk_file
 
 test "every byte comes back, whichever two disks are lost" {
   prime = each(small_primes)

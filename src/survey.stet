@@ -66,12 +66,33 @@ pub fn Survey.new(take files: List<DiskFile>) -> Survey fails NoSoundDisk | Mixe
   Survey { label, files, lost }
 }
 
+// Whether each disk that isn't lost has its part of these blocks.
+pub spec fn Survey.agrees_with(self, blocks: [u8]) -> Bool {
+  every round in 0..@label.league.round_count() { @lost.has(round) or @has_part(blocks, round) }
+}
+
+spec fn Survey.has_part(self, blocks: [u8], round: Round) -> Bool {
+  size = @label.blocks_size()
+  round < @files.size and @files[round] is some(image) and every at in 0..size {
+    blocks.get(round * size + at) == image.get(disk_file.header_size + at)
+  }
+}
+
 // Each disk's blocks in turn, with zeros for those that are lost.
 pub fn Survey.into_blocks(take self) -> List<u8> {
+  spec found = old self
+  claim found.agrees_with(result)
+
   size = @label.blocks_size()
   count = @label.league.round_count()
   var blocks = List.filled(count * size, u8(0)), files = take @files
   for round in 0..count {
+    invariant blocks.size == count * size and files.size == max_disks
+    invariant every later in round..count { identical(files[later], found.files[later]) }
+    invariant every earlier in 0..round {
+      found.lost.has(earlier) or found.has_part(blocks, earlier)
+    }
+
     // Each file is dropped as it's copied, so that the disks aren't held twice.
     if files[round].take() is some(image) and not @lost.has(round) {
       blocks.chunk(round, size).copy_from(disk_file.blocks_in(image))
