@@ -41,6 +41,10 @@ fn read_disk(folder: io.Folder, round: Round) -> DiskFile {
 // Each disk is written under another name and then renamed, so it appears whole or not at all, and
 // a link at its name can't lead the write to a sound disk.
 pub fn write(folder: io.Folder, volume: Volume, rounds: [Round], overwrite: Overwrite) {
+  claim before file_changes.SaveBatch.stage(_, _, name, given, _) {
+    given.overwrite == overwrite and any round in rounds { name == disk_name(round) }
+  }
+
   options = SaveOptions { mode: 0o666, overwrite }
   file_changes.save_many(
     batch => for round in rounds {

@@ -6,7 +6,7 @@ import ./disks { Unrecoverable }
 import ./league { League, Round }
 import ./rescue
 import ./survey { Survey }
-import ./volume { Volume }
+import ./volume { Volume, is_stored }
 import ./wording
 
 pub table Ending | exit_code: u8 {
@@ -24,6 +24,19 @@ pub NameOfDisk is Shown {
 }
 
 pub fn store(file: Path, path: Path, league: League) -> Ending {
+  // It stores what it read, and never replaces or removes a file.
+  claim never uses files except [
+    files.read,
+    io.Folder.open_or_create,
+    io.Folder.lock,
+    disk_folder.write,
+  ]
+  claim before disk_folder.write(_, made, _, overwrite) {
+    overwrite == :nothing
+      and made.label.league == league
+      and any io.read(_, _) returned contents { is_stored(made.label, made.blocks, contents) }
+  }
+
   volume = Volume(league, io.read(file, max_file_size))
   folder = io.Folder.open_or_create(path)
   _lock = disk_folder.lock(folder)
@@ -38,6 +51,15 @@ pub fn store(file: Path, path: Path, league: League) -> Ending {
 
 // It really rescues the file, in memory, before it says that it can.
 pub fn check(path: Path) -> Ending {
+  claim never uses files except [files.read, io.Folder.lock]
+  claim if succeeds and result != :unrecoverable { rescue.contents_of returned _ }
+  claim if succeeds {
+    every disk_folder.read(_) returned seen {
+      (result == :done) == seen.lost.is_empty()
+        and (result == :unrecoverable) == (seen.lost.size > 2)
+    }
+  }
+
   found = inspect(path) catch survey.NoSoundDisk(_) { return none_sound(:output) }
   (league, lost) = (found.label.league, found.lost)
   _ = report_and_rescue(found, :output) else return :unrecoverable
@@ -48,6 +70,15 @@ pub fn check(path: Path) -> Ending {
 
 // Nothing is written until all of the file is back, and has been checked.
 pub fn fetch(path: Path, target: Path?) -> Ending {
+  // It gives out nothing but the rescued bytes, and never replaces or removes a file.
+  claim never uses files except [files.read, io.Folder.lock, io.save_new]
+  claim before io.save_new(_, given, _) { rescue.contents_of returned given }
+  claim before io.write_stdout(given) { rescue.contents_of returned given }
+  claim Console.print never called
+  claim if succeeds {
+    every disk_folder.read(_) returned seen { (result == :done) == (seen.lost.size <= 2) }
+  }
+
   if target is some(file) and io.exists(file) { fail io.error(file, :exists) }
   found = inspect(path) catch survey.NoSoundDisk(_) { return none_sound(:error) }
   if target is some(file) { refuse_disk_name(file, path, found) }
@@ -67,6 +98,22 @@ fn refuse_disk_name(file: Path, path: Path, found: Survey) {
 
 // The lost disks are made from the rescued file, by the same code that first made them.
 pub fn repair(path: Path) -> Ending {
+  // It writes just the lost disks, and they belong to the same store as the sound ones.
+  claim never uses files except [
+    files.read,
+    io.Folder.open_to_edit,
+    io.Folder.lock,
+    io.Folder.sync,
+    disk_folder.write,
+  ]
+  claim before disk_folder.write(_, made, rounds, _) {
+    last disk_folder.read(_) returned seen and rounds == seen.lost and made.label == seen.label
+  }
+
+  claim if succeeds {
+    every disk_folder.read(_) returned seen { (result == :done) == (seen.lost.size <= 2) }
+  }
+
   folder = io.Folder.open_to_edit(path)
   _lock = disk_folder.lock(folder)
   found = disk_folder.read(folder) catch survey.NoSoundDisk(_) { return none_sound(:output) }

@@ -7,7 +7,7 @@ import ./disks { Unrecoverable }
 import ./layout
 import ./league { Round }
 import ./survey { Survey }
-import ./volume { is_stored }
+import ./volume { Volume, is_stored }
 import ./zigzag
 
 // It takes a disk that was edited and then given a new checksum.
@@ -58,4 +58,12 @@ pub fn contents_of(take found: Survey) -> List<u8> fails Unrecoverable | WrongDi
 
   if sha256(contents) != label.digest { fail WrongDigest {} }
   contents
+}
+
+// Disks that are still as `store` wrote them meet the condition in the claim above.
+pub proof fn stored_disks_agree(found: Survey, made: Volume, round: Round) {
+  require found.label == made.label, round < made.label.league.round_count()
+  claim if made.image(round) returns image {
+    if found.files[round] == image { found.has_part(made.blocks, round) }
+  }
 }

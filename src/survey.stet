@@ -71,7 +71,7 @@ pub spec fn Survey.agrees_with(self, blocks: [u8]) -> Bool {
   every round in 0..@label.league.round_count() { @lost.has(round) or @has_part(blocks, round) }
 }
 
-spec fn Survey.has_part(self, blocks: [u8], round: Round) -> Bool {
+pub spec fn Survey.has_part(self, blocks: [u8], round: Round) -> Bool {
   size = @label.blocks_size()
   round < @files.size and @files[round] is some(image) and every at in 0..size {
     blocks.get(round * size + at) == image.get(disk_file.header_size + at)
