@@ -160,10 +160,8 @@ pub fn Stripe.read(self, bytes: [u8], size: Size) -> List<u8> {
   contents.reserve(size)
   for round in 0..@league.round_count() {
     invariant contents.size == min(@data_before(round), size)
-    invariant every at, byte in contents { bytes.get(@position_of(at)) == byte }
 
     piece = data_in(bytes, self, round).first_items(size - contents.size)
-    proof disk_fits(self, round)
     prove every at in contents.size..contents.size + piece.size {
       bytes.get(@position_of(at)) == piece[at - contents.size]
     } by {

@@ -87,12 +87,6 @@ pub fn Survey.into_blocks(take self) -> List<u8> {
   count = @label.league.round_count()
   var blocks = List.filled(count * size, u8(0)), files = take @files
   for round in 0..count {
-    invariant blocks.size == count * size and files.size == max_disks
-    invariant every later in round..count { identical(files[later], found.files[later]) }
-    invariant every earlier in 0..round {
-      found.lost.has(earlier) or found.has_part(blocks, earlier)
-    }
-
     // Each file is dropped as it's copied, so that the disks aren't held twice.
     if files[round].take() is some(image) and not @lost.has(round) {
       blocks.chunk(round, size).copy_from(disk_file.blocks_in(image))

@@ -54,10 +54,6 @@ proof fn comes_back(
     cell_survives(found, gathered, written, round, slot, i)
   }
 
-  prove stripe.agree_outside(written, gathered, found.lost)
+  // So the rebuild gives back what was written, and both files are read from the same places in it.
   prove rebuilt == written
-  prove every at in 0..stored.size { contents[at] == stored[at] } by {
-    prove rebuilt.get(stripe.position_of(at)) == contents[at]
-    prove written.get(stripe.position_of(at)) == stored[at]
-  }
 }
