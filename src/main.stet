@@ -27,7 +27,7 @@ type Command =
   | watch(disks: List<Text>, Story)  // smash some disks, and watch the records return
   | play(disks: List<Text>, Story)  // smash some disks, and find each step yourself
   | bulk(disks: List<Text>, Bulk)  // time a large rescue, without the story
-  | store(file: cli.File, folder: cli.File, Store)  // keep a file on disks in a new or empty folder
+  | store(file: cli.File, folder: cli.File, Store)  // keep a file of up to 1,000 MB on disks
   | check(folder: cli.File)  // find the missing and damaged disks in a folder
   | fetch(folder: cli.File, file: cli.File?)  // get the stored file back, or print it
   | repair(folder: cli.File)  // rewrite the missing and damaged disks
