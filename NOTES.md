@@ -1,8 +1,7 @@
 # Notes
 
 ## Open questions about the spec
-- Should a disk be allowed to be a symbolic link, say to another drive? The ticket asks for real files, so a link is never followed. It counts as damaged, and `repair` replaces the link itself.
-- Should a disk that can't be read count as lost? It may well be sound, so for now the command stops with exit code 2, even if the other disks would do.
+- Should `fetch --force` be able to replace a disk? The ticket says that an existing FILE is replaced, but rule 10 says that `fetch` changes no disk. The rule wins: it refuses a FILE that's one of FOLDER's disks, in any state, or a sound disk in any other folder.
 
 ## Rules that must always hold
 1. Whichever two disks I smash, every byte comes back as it was written.
@@ -12,9 +11,10 @@
 5. The fixtures are a true round robin, and any two rounds form one cycle through every team.
 6. Guests' matches hold no data, and each other team's parity is on the disk where it meets the first guest.
 7. Tens of megabytes come back in about a second.
-8. Whichever two of my file's disks are deleted or damaged, `fetch` gives back every byte, using only the sound ones, and `repair` makes every disk as it was first written.
+8. Whichever two of my file's disks are deleted, damaged or unreadable, `fetch` gives back every byte, using only the sound ones. Whichever two are deleted or damaged, `repair` makes every disk as it was first written.
 9. However many of its disks are lost or mixed up, I'm never given wrong bytes.
 10. No command changes or removes a sound disk, even if it fails or is stopped halfway. `check` and `fetch` change no disk at all.
+11. However `fetch --force` ends, even if it's stopped halfway, an existing FILE holds either all that it held before, or exactly the stored bytes. If the rescue is refused or unrecoverable, FILE is untouched.
 
 ## Other rules that a user would notice
 - In `watch`, the player only picks the disks. `play` also lets them find each step.
@@ -30,11 +30,15 @@
 - Pauses (`--pause`, 1.5 s by default) and colors are only for a terminal.
 - A bad answer at a prompt is asked again. Disks there are separated by spaces or commas, but the command line refuses `2,5`.
 - In `play`, a team is named by its initial or its name, in either case. A team that can't restore a block counts as a miss, and a typo doesn't. An empty line takes a hint, and if the input ends, as with Ctrl-D, the remaining steps are all hints, with pauses in place of the questions.
-- Only `disk-1` to `disk-101`, spelled just so, are looked at. One that's past the end of the set is ignored, unless it's a sound disk of another store.
+- Only `disk-1` to `disk-101`, spelled just so, are looked at. One that's past the end of the set is ignored, unless it's a sound disk of another store or can't be read. `fetch` passes over an unreadable one without a report, so long as the set's own disks are enough.
+- If any disk can't be read and the sound ones aren't enough, `fetch` names the first that it couldn't read and exits with 2, however many others are lost.
 - A folder or a pipe with a disk's name is a damaged disk. `repair` won't replace it, and exits with 2.
 - `store` also makes any missing folders above FOLDER. A hidden file is enough to make a folder not empty.
 - A `store` that fails or is stopped keeps the disks that it has finished. If no more than two are missing, `repair` adds them.
 - A command that's killed may leave a hidden temporary file beside the one that it was writing. The next write of that file removes it.
 - `fetch` refuses a FILE that would take a missing disk's place.
+- `--force` replaces a read-only file too, which stays read-only. It needs to be able to write in FILE's folder, and room there for both copies.
+- If FILE is a symbolic link, `--force` replaces the file that it leads to, and the link stays. It refuses a link that leads nowhere, a pipe and a device. FILE's other hard links keep the old bytes.
+- When `fetch` replaces a file, it reports the lost disks afterward, so that a failure to replace it is the only line.
 - A refusal comes before any report of lost disks, so it's the only line.
 - Commands on one folder wait for a `store` or a `repair` that's under way there.
