@@ -16,26 +16,40 @@ pub fn lock(folder: io.Folder, is_shared: Bool = false) -> io.Lock? {
 }
 
 // Each disk is only read once, so the bytes that are used are the ones that were found to be sound.
-pub fn read(folder: io.Folder) -> Survey {
-  var files = List<DiskFile>()
-  for round in 0..max_disks { files.push(read_disk(folder, round)) }
-  Survey(files)
+pub fn read(folder: io.Folder, may_skip_unreadable: Bool = false) -> Survey {
+  var files = List<DiskFile>(), first_error: io.Error? = none
+  for round in 0..max_disks {
+    file = read_disk(folder, round) catch e {
+      if not may_skip_unreadable { fail e }
+      if first_error is none { first_error = e }
+      DiskFile.unreadable
+    }
+
+    files.push(file)
+  }
+
+  error = first_error else return Survey(files)
+
+  // A disk that can't be read may well be sound, so it's never a reason to give the file up.
+  found = Survey(files) catch survey.NoSoundDisk(_) { fail error }
+  if found.lost.size > 2 { fail error }
+  found
 }
 
 // What plainly isn't this disk is given as empty, since it may be huge, or not a file at all.
 fn read_disk(folder: io.Folder, round: Round) -> DiskFile {
   file = folder.open(disk_name(round)) catch e {
     match e.reason {
-      :missing => return none
-      :link | :is_folder | :not_file => return []
+      :missing => return :missing
+      :link | :is_folder | :not_file => return :bytes([])
       else => fail e
     }
   }
 
-  header = file.read_exact(0, header_size) else return []
-  label = disk_file.read_header(header, round) else return []
-  if file.size() != label.disk_size() { return [] }
-  file.read_all(label.disk_size())
+  header = file.read_exact(0, header_size) else return :bytes([])
+  label = disk_file.read_header(header, round) else return :bytes([])
+  if file.size() != label.disk_size() { return :bytes([]) }
+  :bytes(file.read_all(label.disk_size()))
 }
 
 // Each disk is written under another name and then renamed, so it appears whole or not at all, and

@@ -51,5 +51,9 @@ pub fn plain_stripe(prime: Int, contents: [u8]) -> List<List<u8>> {
 // What a folder has under each disk's name, just after a store.
 pub fn files_of(prime: Int, contents: [u8]) -> List<DiskFile> {
   volume = Volume(league_of(prime), contents)
-  List.filled_by(max_disks, round => if round < prime { some(volume.image(round)) } else { none })
+  List.filled_by(max_disks, round => if round < prime {
+    DiskFile.bytes(volume.image(round))
+  } else {
+    :missing
+  })
 }

@@ -80,7 +80,10 @@ pub fn fetch(path: Path, target: Path?) -> Ending {
   }
 
   if target is some(file) and io.exists(file) { fail io.error(file, :exists) }
-  found = inspect(path) catch survey.NoSoundDisk(_) { return none_sound(:error) }
+  found = inspect(path, may_skip_unreadable: true) catch survey.NoSoundDisk(_) {
+    return none_sound(:error)
+  }
+
   if target is some(file) { refuse_disk_name(file, path, found) }
   contents = report_and_rescue(found, :error) else return :unrecoverable
   if target is some(file) { io.save_new(file, contents) } else { io.write_stdout(contents) }
@@ -90,9 +93,16 @@ pub fn fetch(path: Path, target: Path?) -> Ending {
 // A file in a missing disk's place would be a damaged disk, which the next repair would replace.
 fn refuse_disk_name(file: Path, path: Path, found: Survey) {
   for round in found.lost {
-    if found.files[round] is none and io.is_within(file, "{path}/{disk_folder.disk_name(round)}") {
-      fail NameOfDisk { round }
+    place: Path = "{path}/{disk_folder.disk_name(round)}"
+    is_in_place = match found.files[round] {
+      :missing => io.is_within(file, place)
+      // It may really be missing. But the file's name was looked up, so one that can't be is
+      // another.
+      :unreadable => io.is_within(file, place) catch _ { false }
+      :bytes(_) => false
     }
+
+    if is_in_place { fail NameOfDisk { round } }
   }
 }
 
@@ -129,17 +139,22 @@ pub fn repair(path: Path) -> Ending {
   :done
 }
 
-fn inspect(path: Path) -> Survey {
+fn inspect(path: Path, may_skip_unreadable: Bool = false) -> Survey {
   folder = io.Folder.open_to_read(path)
   _lock = disk_folder.lock(folder, is_shared: true)
-  disk_folder.read(folder)
+  disk_folder.read(folder, may_skip_unreadable)
 }
 
 // Reports the lost disks, and returns the stored file unless there are too many.
 fn report_and_rescue(take found: Survey, stream: Stream) -> List<u8>? {
   for round in found.lost {
-    state = if found.files[round] is none { "missing" } else { "damaged" }
-    stream.print("Disk {wording.disk_number(round)} is {state}.")
+    state = match found.files[round] {
+      :missing => "is missing"
+      :unreadable => "can't be read"
+      :bytes(_) => "is damaged"
+    }
+
+    stream.print("Disk {wording.disk_number(round)} {state}.")
   }
 
   rescue.contents_of(found) catch Unrecoverable(e) {

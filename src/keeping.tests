@@ -1,6 +1,6 @@
 import server/scenarios {
-  CommandResult, check_all_or_nothing, check_concurrent, main_host, read_file_bytes, remove_file,
-  run_command, start_command, write_file,
+  CommandResult, check_all_or_nothing, check_concurrent, main_host, read_file, read_file_bytes,
+  remove_file, run_command, start_command, write_file,
 }
 import ./helpers { league_of, noise }
 import ./main
@@ -134,13 +134,107 @@ test "disks from different stores are refused" with scenarios {
   })
 }
 
-test "a missing folder, or a disk that can't be read, stops the command" with scenarios {
+test "a missing folder stops the command" with scenarios {
   command = each(readers)
   with_club(() => {
     expect run_harmless(command.replace("club", "gone"))
       == refusal("\"gone\": no such file or folder")
-    main_host().edit_disk(disk => { disk.denied = ["club/disk-3"] })
-    expect run_harmless(command) == refusal("\"club/disk-3\": access is denied")
+  })
+}
+
+fn make_unreadable(number: Int) {
+  main_host().edit_disk(disk => disk.denied.push("club/disk-{number}"))
+}
+
+test "a disk that can't be read stops check and repair" with scenarios {
+  (command, number) = (each("check club", "repair club"), each(3, 9))
+  with_club(() => {
+    remove_file("club/disk-1")
+    make_unreadable(number)
+    expect run_harmless(command) == refusal("\"club/disk-{number}\": access is denied")
+  })
+}
+
+type Loss = deleted | damaged | unreadable
+
+// Returns the line that should report it.
+fn lose(number: Int, loss: Loss) -> Text {
+  match loss {
+    :deleted => {
+      remove_file("club/disk-{number}")
+      "Disk {number} is missing.\n"
+    }
+    :damaged => {
+      write_file("club/disk-{number}", "scribble")
+      "Disk {number} is damaged.\n"
+    }
+    :unreadable => {
+      make_unreadable(number)
+      "Disk {number} can't be read.\n"
+    }
+  }
+}
+
+test "fetch does without any two disks, however they're lost" with scenarios {
+  first = each(1..5)
+  second = each(first + 1..=5)
+  (first_loss, second_loss) = (each(Loss.all), each(Loss.all))
+  with_club(() => {
+    stderr = lose(first, first_loss) + lose(second, second_loss)
+    expect run_harmless("fetch club") == CommandResult { stdout: cups, stderr }
+    expect run_command("fetch club club/out") == CommandResult { stderr }
+    expect read_file("club/out") == cups
+  })
+}
+
+test "fetch stops with one line if the disks that it can read aren't enough" with scenarios {
+  command = each("fetch club", "fetch club out")
+  (last, loss) = (each(4, 5), each(Loss.all))
+  with_club(() => {
+    make_unreadable(2)
+    for number in 3..=last { _ = lose(number, loss) }
+    expected = refusal("\"club/disk-2\": access is denied")
+    expect run_harmless(command) == expected
+
+    // Now there's no sound disk at all.
+    for number in [1, 5] { write_file("club/disk-{number}", "") }
+    expect run_harmless(command) == expected
+  })
+}
+
+test "fetch passes over an unreadable name past the end of the set" with scenarios {
+  with_club(() => {
+    stderr = lose(1, :deleted) + lose(5, :unreadable)
+    make_unreadable(6)
+    expect run_harmless("fetch club") == CommandResult { stdout: cups, stderr }
+  })
+}
+
+test "fetch gets past a drive that fails at any one call on a disk" with scenarios {
+  with_club(() => {
+    var reports = Set<Text>()
+    for passing in 0..150 {
+      main_host().edit_disk(disk => { disk.failing_calls = [passing] })
+      result = run_harmless("fetch club")
+      if result.exit_code == 0 {
+        expect result.stdout == cups
+        reports.add(result.stderr)
+      } else {
+        expect result.exit_code == 2 and result.stderr.starts_with("rescue: \"club\": ")
+      }
+    }
+
+    expect reports == Set.of(List.filled_by(5, i => "Disk {i + 1} can't be read.\n") + [""])
+  })
+}
+
+test "a drive that fails once can't make fetch take a missing disk's place" with scenarios {
+  with_club(() => {
+    remove_file("club/disk-2")
+    for passing in 0..40 {
+      main_host().edit_disk(disk => { disk.failing_calls = [passing] })
+      expect run_harmless("fetch club club/disk-2").exit_code == 2
+    }
   })
 }
 

@@ -4,8 +4,8 @@ import ./disk_file { Label, is_disk, max_disks }
 import ./league { Round }
 import ./wording { disk_number }
 
-// What's under one disk's name, or none if there's no such file.
-pub type DiskFile = List<u8>?
+// What's under one disk's name.
+pub type DiskFile = missing | unreadable | bytes(List<u8>)
 
 pub data NoSoundDisk {}
 
@@ -19,7 +19,7 @@ pub MixedStores is Shown {
 }
 
 pub spec fn is_sound(files: [DiskFile], label: Label, round: Round) -> Bool {
-  round < files.size and files[round] is some(image) and is_disk(image, label, round)
+  round < files.size and files[round] is :bytes(image) and is_disk(image, label, round)
 }
 
 // It has a file for every name that a disk could have, even past the end of this set.
@@ -73,7 +73,7 @@ pub spec fn Survey.agrees_with(self, blocks: [u8]) -> Bool {
 
 pub spec fn Survey.has_part(self, blocks: [u8], round: Round) -> Bool {
   size = @label.blocks_size()
-  round < @files.size and @files[round] is some(image) and every at in 0..size {
+  round < @files.size and @files[round] is :bytes(image) and every at in 0..size {
     blocks.get(round * size + at) == image.get(disk_file.header_size + at)
   }
 }
@@ -88,7 +88,7 @@ pub fn Survey.into_blocks(take self) -> List<u8> {
   var blocks = List.filled(count * size, u8(0)), files = take @files
   for round in 0..count {
     // Each file is dropped as it's copied, so that the disks aren't held twice.
-    if files[round].take() is some(image) and not @lost.has(round) {
+    if replace(edit files[round], :missing) is :bytes(image) and not @lost.has(round) {
       blocks.chunk(round, size).copy_from(disk_file.blocks_in(image))
     }
   }
@@ -99,5 +99,6 @@ pub fn Survey.into_blocks(take self) -> List<u8> {
 fn label_of(files: [DiskFile], round: Round) -> Label? {
   claim every label: Label { (result == label) == is_sound(files, label, round) }
 
-  disk_file.verify(try files[round], round)
+  :bytes(image) = files[round] else return none
+  disk_file.verify(image, round)
 }
