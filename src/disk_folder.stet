@@ -10,6 +10,16 @@ import ./wording
 
 pub fn disk_name(round: Round) -> Text { "disk-{wording.disk_number(round)}" }
 
+// The disk that a path's last name could stand for, even on a drive that ignores case.
+pub fn round_named(path: Path) -> Round? {
+  name = (try path.name()).bytes.lower_ascii()
+  for round in 0..max_disks {
+    if name == disk_name(round).bytes { return round }
+  }
+
+  none
+}
+
 // Waits for this command's turn. A drive that has no locks can still be used, without turns.
 pub fn lock(folder: io.Folder, is_shared: Bool = false) -> io.Lock? {
   folder.lock(shared: is_shared) catch io.Error { reason: :unsupported, .. } { return none }
@@ -36,7 +46,7 @@ pub fn read(folder: io.Folder, may_skip_unreadable: Bool = false) -> Survey {
   found
 }
 
-// What plainly isn't this disk is given as empty, since it may be huge, or not a file at all.
+// What isn't a regular file is given as empty.
 fn read_disk(folder: io.Folder, round: Round) -> DiskFile {
   file = folder.open(disk_name(round)) catch e {
     match e.reason {
@@ -46,10 +56,20 @@ fn read_disk(folder: io.Folder, round: Round) -> DiskFile {
     }
   }
 
-  header = file.read_exact(0, header_size) else return :bytes([])
-  label = disk_file.read_header(header, round) else return :bytes([])
-  if file.size() != label.disk_size() { return :bytes([]) }
-  :bytes(file.read_all(label.disk_size()))
+  :bytes(read_image(file, round))
+}
+
+// What plainly isn't this disk is given as empty, since it may be huge.
+fn read_image(file: io.File, round: Round) -> List<u8> {
+  header = file.read_exact(0, header_size) else return []
+  label = disk_file.read_header(header, round) else return []
+  if file.size() != label.disk_size() { return [] }
+  file.read_all(label.disk_size())
+}
+
+// Whether this file is a sound disk for the round, of any store.
+pub fn is_sound(file: Path, round: Round) -> Bool {
+  disk_file.verify(read_image(io.open(file), round), round) is not none
 }
 
 // Each disk is written under another name and then renamed, so it appears whole or not at all, and

@@ -4,6 +4,7 @@ import ./disk_file { max_file_size }
 import ./disk_folder
 import ./disks { Unrecoverable }
 import ./league { League, Round }
+import ./old_file
 import ./rescue
 import ./survey { Survey }
 import ./volume { Volume, is_stored }
@@ -21,6 +22,12 @@ pub NameOfDisk is Shown {
   fn text(self) -> LogLine {
     "that file would take the place of disk {wording.disk_number(@round)}"
   }
+}
+
+pub data NeedsForce { cause: io.Error }
+
+pub NeedsForce is Shown {
+  fn text(self) -> LogLine { "{@cause} (--force replaces a file)" }
 }
 
 pub fn store(file: Path, path: Path, league: League) -> Ending {
@@ -69,25 +76,63 @@ pub fn check(path: Path) -> Ending {
 }
 
 // Nothing is written until all of the file is back, and has been checked.
-pub fn fetch(path: Path, target: Path?) -> Ending {
-  // It gives out nothing but the rescued bytes, and never replaces or removes a file.
-  claim never uses files except [files.read, io.Folder.lock, io.save_new]
+pub fn fetch(path: Path, target: Path?, is_forced: Bool) -> Ending {
+  // It gives out nothing but the rescued bytes, and only replaces a file if it's forced to.
+  claim never uses files except [files.read, io.Folder.lock, io.save_new, old_file.replace]
   claim before io.save_new(_, given, _) { rescue.contents_of returned given }
   claim before io.write_stdout(given) { rescue.contents_of returned given }
+  claim before old_file.replace(_, given) { is_forced and rescue.contents_of returned given }
   claim Console.print never called
   claim if succeeds {
     every disk_folder.read(_) returned seen { (result == :done) == (seen.lost.size <= 2) }
   }
 
-  if target is some(file) and io.exists(file) { fail io.error(file, :exists) }
+  var replaced: Path? = none
+  if target is some(file) and io.exists(file) {
+    if not is_forced { fail NeedsForce { cause: io.error(file, :exists) } }
+    replaced = old_file.find(file)
+  }
+
   found = inspect(path, may_skip_unreadable: true) catch survey.NoSoundDisk(_) {
     return none_sound(:error)
+  }
+
+  if target is some(file) and replaced is some(real) {
+    refuse_disk(file, path, found)  // A link may have a disk's name, or lead to one.
+    refuse_disk(real, path, found)
+    return rescue_over(real, found)
   }
 
   if target is some(file) { refuse_disk_name(file, path, found) }
   contents = report_and_rescue(found, :error) else return :unrecoverable
   if target is some(file) { io.save_new(file, contents) } else { io.write_stdout(contents) }
   :done
+}
+
+// The report waits for the file, so that a failure to replace it is the only line.
+fn rescue_over(file: Path, take found: Survey) -> Ending {
+  report = losses(found)
+  contents = rescue.contents_of(found) catch e {
+    Stream.error.print_all(report)
+    match e {
+      Unrecoverable(reason) => Stream.error.print(wording.unrecoverable(reason.lost_disks))
+      rescue.WrongDigest(reason) => fail reason
+    }
+
+    return :unrecoverable
+  }
+
+  old_file.replace(file, contents)
+  Stream.error.print_all(report)
+  :done
+}
+
+// Even by force, `fetch` replaces none of the folder's disks, and no sound disk anywhere else.
+fn refuse_disk(file: Path, path: Path, found: Survey) {
+  round = disk_folder.round_named(file) else return
+  is_in_set = round < found.label.league.round_count()
+    and io.is_same_file(file, "{path}/{disk_folder.disk_name(round)}")
+  if is_in_set or disk_folder.is_sound(file, round) { fail NameOfDisk { round } }
 }
 
 // A file in a missing disk's place would be a damaged disk, which the next repair would replace.
@@ -145,18 +190,22 @@ fn inspect(path: Path, may_skip_unreadable: Bool = false) -> Survey {
   disk_folder.read(folder, may_skip_unreadable)
 }
 
-// Reports the lost disks, and returns the stored file unless there are too many.
-fn report_and_rescue(take found: Survey, stream: Stream) -> List<u8>? {
-  for round in found.lost {
+// A line for each lost disk.
+fn losses(found: Survey) -> List<Text> {
+  found.lost.map(round => {
     state = match found.files[round] {
       :missing => "is missing"
       :unreadable => "can't be read"
       :bytes(_) => "is damaged"
     }
 
-    stream.print("Disk {wording.disk_number(round)} {state}.")
-  }
+    "Disk {wording.disk_number(round)} {state}."
+  })
+}
 
+// Reports the lost disks, and returns the stored file unless there are too many.
+fn report_and_rescue(take found: Survey, stream: Stream) -> List<u8>? {
+  stream.print_all(losses(found))
   rescue.contents_of(found) catch Unrecoverable(e) {
     stream.print(wording.unrecoverable(e.lost_disks))
     return none
@@ -181,4 +230,8 @@ fn Stream.print(self, line: Str) {
     :output => Console.print(line)
     :error => io.print_error(line)
   }
+}
+
+fn Stream.print_all(self, lines: [Text]) {
+  for line in lines { @print(line) }
 }

@@ -1,3 +1,4 @@
+import file_details
 import server/scenarios {
   CommandResult, check_all_or_nothing, check_concurrent, main_host, read_file, read_file_bytes,
   remove_file, run_command, start_command, write_file,
@@ -70,7 +71,13 @@ test "store makes no folder for a bad prime or a missing file" with scenarios {
   })
 }
 
-const readers = ["check club", "fetch club", "fetch club out", "repair club"]
+const readers = [
+  "check club",
+  "fetch club",
+  "fetch club out",
+  "fetch club other.txt -f",
+  "repair club",
+]
 
 // What a command gives if it reports these lines.
 fn reported(command: Str, exit_code: Int, lines: [Str]) -> CommandResult {
@@ -184,11 +191,14 @@ test "fetch does without any two disks, however they're lost" with scenarios {
     expect run_harmless("fetch club") == CommandResult { stdout: cups, stderr }
     expect run_command("fetch club club/out") == CommandResult { stderr }
     expect read_file("club/out") == cups
+    write_file("club/out", "spoiled")
+    expect run_command("fetch club club/out -f") == CommandResult { stderr }
+    expect read_file("club/out") == cups
   })
 }
 
 test "fetch stops with one line if the disks that it can read aren't enough" with scenarios {
-  command = each("fetch club", "fetch club out")
+  command = each("fetch club", "fetch club out", "fetch club other.txt -f")
   (last, loss) = (each(4, 5), each(Loss.all))
   with_club(() => {
     make_unreadable(2)
@@ -261,7 +271,8 @@ test "fetch refuses a file that exists, or a missing disk's name" with scenarios
   with_club(() => {
     remove_file("club/disk-2")
     for file in ["other.txt", "club", "club/disk-1"] {
-      expect run_harmless("fetch club {file}") == refusal("\"{file}\": it already exists")
+      expect run_harmless("fetch club {file}")
+        == refusal("\"{file}\": it already exists (--force replaces a file)")
     }
 
     for file in ["club/disk-2", "./club/../club/disk-2"] {
@@ -273,6 +284,155 @@ test "fetch refuses a file that exists, or a missing disk's name" with scenarios
       expect run_command("fetch club {file}").exit_code == 0
       expect read_file_bytes(file) == cups.bytes
     }
+  })
+}
+
+fn make_link(target: Path, at: Path) {
+  main_host().run_function(() => file_details.make_symlink(target, at) catch _ { panic("no link") })
+}
+
+fn mode_of(file: Path) -> Int? {
+  main_host().run_function(() => (file_details.metadata(file, false) catch _ { none })?.mode)
+}
+
+test "force replaces a file of any size, and keeps its permissions" with scenarios {
+  (contents, mode) = (noise(each(0, 1, 5000)), each(0o600, 0o755, 0o666, 0o444, 0o200))
+  with_tool(() => {
+    write_file("noise", contents)
+    expect run_command("store noise club").exit_code == 0
+    main_host()
+      .run_function(() => file_details.chmod("cups.txt", mode) catch _ { panic("no mode") })
+    var files = all_files()
+    files["cups.txt"] = contents
+    expect run_command("fetch club cups.txt --force") == CommandResult {}
+    expect all_files() == files and mode_of("cups.txt") == mode
+  })
+}
+
+test "force changes nothing if there's no file to replace" with scenarios {
+  with_club(() => {
+    stderr = lose(2, :deleted)
+    expect run_harmless("fetch club -f") == CommandResult { stdout: cups, stderr }
+    expect run_command("fetch club plain") == CommandResult { stderr }
+    expect run_command("fetch -f club forced") == CommandResult { stderr }
+    expect read_file("forced") == cups and mode_of("forced") == mode_of("plain")
+    for file in ["club/disk-2", "gone/out"] {
+      expect run_harmless("fetch club {file} -f") == run_harmless("fetch club {file}")
+    }
+  })
+}
+
+test "only fetch takes force" with scenarios {
+  option = each("-f", "--force")
+  with_club(() => {
+    for command in [
+      "store cups.txt new", "check club", "repair club", "watch 1", "play 1", "bulk 1",
+    ] {
+      result = run_harmless("{command} {option}")
+      expect result.exit_code == 2 and result.stdout.is_empty() and result.stderr.contains(option)
+    }
+  })
+}
+
+test "force replaces the file that a link leads to" with scenarios {
+  with_club(() => {
+    make_link("other.txt", "link")
+    expect run_command("fetch club link -f") == CommandResult {}
+    expect read_file("other.txt") == cups and mode_of("link") == 0o777
+  })
+}
+
+test "a file that can't be replaced is refused in one line" with scenarios {
+  with_club(() => {
+    remove_file("club/disk-2")
+    write_file("locked/out", "mine")
+    main_host().run_function(() => file_details.chmod("locked", 0o555) catch _ { panic("no mode") })
+    make_link("club/disk-2", "dangling")
+    for (file, message) in [
+      ("club", "\"club\": it's a folder"),
+      ("locked/out", "\"locked/out\": access is denied"),
+      ("dangling", "\"club/disk-2\": no such file or folder"),
+      ("/dev/null", "\"/dev/null\": it's a pipe, a socket or a device that can't be used here"),
+    ] {
+      expect run_harmless("fetch club {file} -f") == refusal(message)
+    }
+  })
+}
+
+test "force never replaces one of the folder's disks" with scenarios {
+  state = each("sound", "damaged", "link")
+  with_club(() => {
+    if state == "damaged" { write_file("club/disk-2", "scribble") }
+    if state == "link" {
+      remove_file("club/disk-2")
+      make_link("notes", "club/disk-2")
+      write_file("club/notes", "mine")
+    } else {
+      make_link("club/disk-2", "link")
+      expect run_harmless("fetch club link -f")
+        == refusal("that file would take the place of disk 2")
+    }
+
+    make_link("club", "alias")
+    main_host().edit_disk(disk => { disk.ignores_case = true })
+    for file in ["club/disk-2", "./club/../club/disk-2", "alias/disk-2", "club/DISK-2"] {
+      expect run_harmless("fetch club {file} -f")
+        == refusal("that file would take the place of disk 2")
+    }
+
+    make_unreadable(2)
+    expect run_harmless("fetch club club/disk-2 -f") == refusal("\"club/disk-2\": access is denied")
+  })
+}
+
+test "force spares another folder's sound disk, but not a file that only has a disk's name"
+    with scenarios {
+  with_club(() => {
+    expect run_command("store other.txt away").exit_code == 0
+    for number in [1, 7] {
+      expect run_harmless("fetch club away/disk-{number} -f")
+        == refusal("that file would take the place of disk {number}")
+    }
+
+    for file in ["disk-2", "club/disk-6", "club/disk-102"] {
+      write_file(file, "spoiled")
+      expect run_command("fetch club {file} -f") == CommandResult {}
+      expect read_file(file) == cups
+    }
+  })
+}
+
+test "a spoiled copy is replaced, but not once the file is unrecoverable" with scenarios {
+  trophies = "1968 Wooden Spoon   Ada Okafor\n1983 Rainy Day Cup  Tom Lindqvist\n"
+  with_tool(() => {
+    write_file("cups.txt", trophies)
+    expect run_command("store cups.txt club -p 5").stdout == "Stored 65 bytes on 5 disks.\n"
+    write_file(
+      "cups.txt",
+      "This copy was spoiled, and it is a good deal longer than the one that was stored.\n",
+    )
+    expect run_harmless("fetch club cups.txt")
+      == refusal("\"cups.txt\": it already exists (--force replaces a file)")
+
+    write_file("club/disk-2", "scribble\n")
+    expect run_command("fetch club cups.txt --force")
+      == reported("fetch", 0, ["Disk 2 is damaged."])
+    expect run_command("store cups.txt again -p 3").stdout == "Stored 65 bytes on 3 disks.\n"
+    expect run_harmless("fetch again -f") == CommandResult { stdout: trophies }
+
+    write_file("drafts/a.txt", "a draft\n")
+    expect run_harmless("fetch again drafts --force") == refusal("\"drafts\": it's a folder")
+
+    write_file("cups.txt", "my only copy\n")
+    write_file("club/disk-1", "x")
+    write_file("club/disk-4", "")
+    expect run_harmless("fetch club cups.txt -f") == reported("fetch", 1, [
+      "Disk 1 is damaged.",
+      "Disk 2 is damaged.",
+      "Disk 4 is damaged.",
+      "Unrecoverable: disks 1, 2 and 4 are lost, and parity can only make up for two.",
+    ])
+    expect run_command("store cups.txt after").stdout == "Stored 13 bytes on 7 disks.\n"
   })
 }
 

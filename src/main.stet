@@ -29,7 +29,7 @@ type Command =
   | bulk(disks: List<Text>, Bulk)  // time a large rescue, without the story
   | store(file: cli.File, folder: cli.File, Store)  // keep a file of up to 1,000 MB on disks
   | check(folder: cli.File)  // find the missing and damaged disks in a folder
-  | fetch(folder: cli.File, file: cli.File?)  // get the stored file back, or print it
+  | fetch(folder: cli.File, file: cli.File?, Fetch)  // get the stored file back, or print it
   | repair(folder: cli.File)  // rewrite the missing and damaged disks
 
 data Story {
@@ -46,10 +46,15 @@ data Store {
   prime: Int = 7,  // how many disks, which may be any odd prime up to 101
 }
 
+data Fetch {
+  force: Bool,  // replace the file if it's already there
+}
+
 Options is cli.Cli { command as "COMMAND" }
 Story is cli.Cli { prime as "-p --prime" }
 Bulk is cli.Cli { prime as "-p --prime", megabytes as "-m --megabytes" }
 Store is cli.Cli { prime as "-p --prime" }
+Fetch is cli.Cli { force as "-f --force" }
 
 fn league_of(prime: Int) -> League {
   League.of(prime) else fail cli.invalid("rescue", "--prime must be an odd prime below 65,536")
@@ -103,7 +108,8 @@ fn run(command: Command) -> u8 {
     :store(file, folder, options) =>
       keeping.store(file.path(), folder.path(), stored_league_of(options.prime)).exit_code
     :check(folder) => keeping.check(folder.path()).exit_code
-    :fetch(folder, file) => keeping.fetch(folder.path(), file?.path()).exit_code
+    :fetch(folder, file, options) =>
+      keeping.fetch(folder.path(), file?.path(), options.force).exit_code
     :repair(folder) => keeping.repair(folder.path()).exit_code
   }
 }
@@ -123,6 +129,7 @@ fn main() -> u8 {
       survey.MixedStores(reason) => io.report(2, "rescue: {reason}")
       rescue.WrongDigest(reason) => io.report(2, "rescue: {reason}")
       keeping.NameOfDisk(reason) => io.report(2, "rescue: {reason}")
+      keeping.NeedsForce(reason) => io.report(2, "rescue: {reason}")
       io.Error(reason) => io.report(2, "rescue: {reason}")
     }
   }

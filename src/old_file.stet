@@ -1,0 +1,25 @@
+// The file that `fetch --force` replaces.
+import file_changes { SaveOptions }
+import file_details
+import io
+
+// Returns the path of the regular file that the user means, since a link to it should stay a link.
+// Nothing else can be replaced all at once.
+pub fn find(file: Path) -> Path {
+  real = file_details.resolve_link(file)
+  stat = io.stat_no_follow(real) else fail io.error(real, :missing)
+  match stat.kind {
+    :file => real
+    :folder => fail io.error(file, :is_folder)
+    else => fail io.error(file, :not_file)
+  }
+}
+
+// The contents are written under another name, with the file's permissions, and then renamed over
+// it. Unlike `io.save`, this replaces a read-only file too.
+pub fn replace(file: Path, contents: [u8]) {
+  options = SaveOptions { mode: 0o666, overwrite: :read_only }
+  file_details.with_parent(file, (folder, name) => {
+    file_changes.save_many(batch => batch.stage(folder, name, options, add => add(contents)))
+  })
+}
