@@ -508,10 +508,40 @@ test "whatever fails, fetch leaves no partial file" with scenarios {
   })
 }
 
+test "whatever fails, force leaves the old file or the stored one" with scenarios {
+  with_club(() => {
+    remove_file("club/disk-2")
+    check_all_or_nothing("fetch club other.txt -f")
+  })
+}
+
+test "whichever call fails, force harms no disk and says if it didn't finish" with scenarios {
+  with_club(() => {
+    remove_file("club/disk-2")
+    write_file("club/disk-4", "scribble")
+    var outcomes = Set<(Int, Bool)>()
+    for passing in 0..200 {
+      write_file("other.txt", "spoiled")
+      main_host().edit_disk(disk => { disk.failing_calls = [passing] })
+      result = run_command("fetch club other.txt -f")
+      contents = read_file("other.txt")
+      expect contents == cups or contents == "spoiled"
+      outcomes.add((result.exit_code, contents == cups))
+
+      main_host().edit_disk(disk => { disk.failing_calls = [passing] })
+      expect run_harmless("fetch club club/disk-4 -f").exit_code == 2
+    }
+
+    // It's only replaced with an error if the last sync fails.
+    expect outcomes == Set.of([(0, true), (2, false), (2, true)])
+  })
+}
+
 test "a full disk is reported, and nothing is left behind" with scenarios {
   (command, file) = each(
     ("store cups.txt new", "new/disk-1"),
     ("fetch club out", "out"),
+    ("fetch club other.txt -f", "other.txt"),
     ("repair club", "club/disk-2"),
   )
   with_club(() => {
@@ -525,6 +555,14 @@ test "a full disk is reported, and nothing is left behind" with scenarios {
 
 test "two stores at once can't mix their disks" with scenarios {
   with_tool(() => check_concurrent("store cups.txt club -p 3", "store other.txt club -p 5"))
+}
+
+test "two forced fetches at once leave one whole file" with scenarios {
+  with_club(() => {
+    expect run_command("store other.txt away -p 3").exit_code == 0
+    write_file("out", "spoiled")
+    check_concurrent("fetch club out -f", "fetch away out -f")
+  })
 }
 
 test "a command beside a repair acts as if it ran before or after" with scenarios {

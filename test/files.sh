@@ -27,6 +27,9 @@ rescue() {
 
   "$PROGRAM" fetch disks fetched
   cmp fetched "$1"
+  echo spoiled >> fetched
+  "$PROGRAM" fetch disks fetched --force
+  cmp fetched "$1"
   "$PROGRAM" repair disks
   cmp first disks/disk-1
   test "$(cksum < disks/disk-3)" = "$third"
@@ -41,6 +44,35 @@ ln -sf disk-3 club/disk-2
 ln -f club/disk-5 club/disk-4
 "$PROGRAM" repair club
 diff club twin
+
+# Force keeps a link and a mode, and leaves a disk's other name, a pipe and a stream alone.
+echo spoiled > copy
+chmod 440 copy
+ln -s copy link
+"$PROGRAM" fetch club link -f
+cmp copy cups
+test -L link
+test "$(stat -c %a copy)" = 440
+ln club/disk-1 second-name
+"$PROGRAM" fetch club second-name -f
+cmp second-name cups
+ln -s club/disk-1 link-to-disk
+mkfifo pipe
+for file in club/disk-1 twin/disk-1 link-to-disk pipe /dev/null /dev/stdout; do
+  exits 2 fetch club "$file" -f > printed 2> errors
+  test ! -s printed
+  test "$(wc -l < errors)" -eq 1
+done
+diff club twin
+
+# A disk that's a link, wherever it leads, doesn't stand in the way.
+rm twin/disk-1
+ln -s disk-1 twin/disk-1
+ln -sf ../link twin/disk-2
+chmod 640 copy
+echo spoiled > copy
+"$PROGRAM" fetch twin copy -f
+cmp copy cups
 
 # A pipe isn't waited for, and a huge disk isn't read.
 rm club/disk-1
