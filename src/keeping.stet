@@ -131,7 +131,9 @@ fn rescue_over(file: Path, take found: Survey) -> Ending {
 fn refuse_disk(file: Path, path: Path, found: Survey) {
   round = disk_folder.round_named(file) else return
   is_in_set = round < found.label.league.round_count()
-    and io.is_same_file(file, "{path}/{disk_folder.disk_name(round)}")
+    and io.stat_no_follow("{path}/{disk_folder.disk_name(round)}") is some(disk)
+    and io.stat_no_follow(file) is some(named)
+    and named.is_same_file(disk)
   if is_in_set or disk_folder.is_sound(file, round) { fail NameOfDisk { round } }
 }
 

@@ -73,6 +73,8 @@ chmod 640 copy
 echo spoiled > copy
 "$PROGRAM" fetch twin copy -f
 cmp copy cups
+exits 2 fetch twin twin/disk-2 -f 2> errors
+test "$(cat errors)" = "rescue: that file would take the place of disk 2"
 
 # A pipe isn't waited for, and a huge disk isn't read.
 rm club/disk-1
