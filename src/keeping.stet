@@ -59,6 +59,7 @@ pub fn store(file: Path, path: Path, league: League) -> Ending {
 // It really rescues the file, in memory, before it says that it can.
 pub fn check(path: Path) -> Ending {
   claim never uses files except [files.read, io.Folder.lock]
+  claim before disk_folder.read(_, may_skip_unreadable) { not may_skip_unreadable }
   claim if succeeds and result != :unrecoverable { rescue.contents_of returned _ }
   claim if succeeds {
     every disk_folder.read(_) returned seen {
@@ -82,6 +83,8 @@ pub fn fetch(path: Path, target: Path?, is_forced: Bool) -> Ending {
   claim before io.save_new(_, given, _) { rescue.contents_of returned given }
   claim before io.write_stdout(given) { rescue.contents_of returned given }
   claim before old_file.replace(_, given) { is_forced and rescue.contents_of returned given }
+  claim if succeeds and result != :done { old_file.replace never called }
+  claim before old_file.replace(file, _) { refuse_disk(file, path) returned _ }
   claim Console.print never called
   claim if succeeds {
     every disk_folder.read(_) returned seen { (result == :done) == (seen.lost.size <= 2) }
@@ -163,6 +166,7 @@ pub fn repair(path: Path) -> Ending {
     io.Folder.sync,
     disk_folder.write,
   ]
+  claim before disk_folder.read(_, may_skip_unreadable) { not may_skip_unreadable }
   claim before disk_folder.write(_, made, rounds, _) {
     last disk_folder.read(_) returned seen and rounds == seen.lost and made.label == seen.label
   }

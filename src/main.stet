@@ -98,6 +98,10 @@ fn run(command: Command) -> u8 {
       and if picked is some(rounds) { choice.names(words, rounds) } else { words.is_empty() }
   }
 
+  claim before keeping.fetch(_, _, is_forced) {
+    command is :fetch(_, _, options) and is_forced == options.force
+  }
+
   match command {
     :watch(words, options) => tell(:watch, words, options).exit_code
     :play(words, options) => tell(:play, words, options).exit_code

@@ -18,6 +18,13 @@ pub fn find(file: Path) -> Path {
 // The contents are written under another name, with the file's permissions, and then renamed over
 // it. Unlike `io.save`, this replaces a read-only file too.
 pub fn replace(file: Path, contents: [u8]) {
+  // It never opens the file to write in place.
+  claim never uses files except [
+    file_details.with_parent,
+    file_changes.save_many,
+    file_changes.SaveBatch.stage,
+  ]
+
   options = SaveOptions { mode: 0o666, overwrite: :read_only }
   file_details.with_parent(file, (folder, name) => {
     file_changes.save_many(batch => batch.stage(folder, name, options, add => add(contents)))
