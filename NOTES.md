@@ -2,6 +2,7 @@
 
 ## Open questions about the spec
 - Should `fetch --force` be able to replace a disk? The ticket says that an existing FILE is replaced, but rule 10 says that `fetch` changes no disk. The rule wins: it refuses a FILE that's one of FOLDER's disks, in any state, or a sound disk in any other folder.
+- Should "keeps its permissions" include the set-user-ID and set-group-ID bits? For now they're dropped when a file is replaced, as they are when an ordinary user writes to one.
 
 ## Rules that must always hold
 1. Whichever two disks I smash, every byte comes back as it was written.
@@ -39,6 +40,8 @@
 - `fetch` refuses a FILE that would take a missing disk's place.
 - `--force` replaces a read-only file too, which stays read-only. It needs to be able to write in FILE's folder, and room there for both copies.
 - If FILE is a symbolic link, `--force` replaces the file that it leads to, and the link stays. It refuses a link that leads nowhere, a pipe and a device. FILE's other hard links keep the old bytes.
-- When `fetch` replaces a file, it reports the lost disks afterward, so that a failure to replace it is the only line.
+- A FILE that only appears after `fetch` has begun is refused, even with `--force`.
+- If the drive fails just after FILE is replaced, `fetch` exits with 2, since the new bytes may not survive a power cut.
+- When `fetch` replaces a file, it reports the lost disks afterward, so that a failure to replace it is the only line. If FILE is busy, as when it's mounted by itself, Stet's runtime adds a line of advice.
 - A refusal comes before any report of lost disks, so it's the only line.
 - Commands on one folder wait for a `store` or a `repair` that's under way there.
