@@ -28,11 +28,10 @@ pub fn lock(folder: io.Folder, is_shared: Bool = false) -> io.Lock? {
 // Each disk is only read once, so the bytes that are used are the ones that were found to be sound.
 pub fn read(folder: io.Folder, may_skip_unreadable: Bool = false) -> Survey {
   // It only does without a disk that it can't read if it may, and the others are enough.
-  claim if succeeds and result.files.has(:unreadable) {
+  claim if succeeds and (read_disk failed _ or result.files.has(:unreadable)) {
     may_skip_unreadable and result.lost.size <= 2
   }
 
-  claim if succeeds and not may_skip_unreadable { read_disk never failed }
   claim if fails survey.NoSoundDisk(_) { read_disk never failed }
 
   var files = List<DiskFile>(), first_error: io.Error? = none
