@@ -41,3 +41,44 @@ I saw each of these. They look deliberate, or no rule covers them, but they coul
 4. **Should `repair` rebuild the disks that it can?** With a folder named disk-1 and no disk-2, it stops at disk 1 with exit 2, and leaves disk 2 missing.
 5. **What should `--force` do with a file whose owner or group it can't keep?** A shared file with mode 664 is refused. Another user's file with mode 666 is replaced, and becomes yours without a word. NOTES.md mentions neither.
 6. **Should a stopped `store` block the next one?** Killed while writing its first disk, it leaves only a hidden temporary file. The folder looks empty, but `store` refuses it as not empty, and `repair` finds no sound disk.
+
+## 2027-01-07, a second review, of commit 38d35ee
+I found four more small bugs, none of which loses data or gives wrong bytes. The first question for the owner matters more, since it can spoil a backup without warning. The code hasn't changed since the review above, so its findings still stand.
+
+### What I tried
+I looked where that review didn't.
+- Another program changing FILE during `store`: rewriting, growing, emptying or replacing it. Also a disk that's changed, cut or deleted during `fetch` and `repair`, and a folder that's renamed then.
+- Storing from slow, empty and named pipes, from devices and from files that report no size, and 1,000 MB through a pipe each way. Also streams that are closed or non-blocking.
+- The owners and modes of disks and of FOLDER, sticky folders, odd umasks, extended attributes, file leases, names that aren't UTF-8, and a deleted working folder.
+- Drives that lack locks, modes, attributes or the newer system calls, and 14 kinds of error on opening a disk. These were injected errors, and not real drives.
+- Limits on file size, open files and memory. Then 150 forced fetches that were sent an interrupt, a termination or a hangup, after each of which FILE was all old or all new.
+- `watch` and `play` on a terminal, with Ctrl-C, Ctrl-D, odd answers and pauses. Also `bulk`'s time for ten primes from 3 to 65,521, which stayed under a second for 64 MB.
+
+### Bugs
+Each begins with `echo cups > cups; tmp/main store cups club -p 5`. The first two need permissions to be enforced. As root, I put `setpriv --bounding-set=-all --inh-caps=-all` before the last command.
+
+1. **`repair` won't rebuild a damaged disk whose group it can't keep.**
+   - Input: `echo x >> club/disk-1; chgrp 1234 club/disk-1; chmod 664 club/disk-1; tmp/main repair club`, where you aren't in group 1234. Mode 640 does the same, and so does a colleague's disk with mode 664, in a folder that you can write.
+   - Right: `Rebuilt disk 1.` and exit 0, by rule 8. NOTES.md excepts only a folder or a pipe. If you delete the damaged disk first, the same `repair` works.
+   - Seen: `A file can't be replaced in one step, … (said once an hour)`, then `rescue: "club/disk-1": access is denied`, and exit 2. Disk 1 stays damaged, and a missing disk 2 stays missing.
+2. **`fetch` can't use a folder that can be entered but not listed.**
+   - Input: `chmod 100 club; tmp/main fetch club`. Another user's folder with mode 711 does the same.
+   - Right: `cups` and exit 0, by rule 8. Every disk is sound, and `cat club/disk-1` reads it. NOTES.md says that only `disk-1` to `disk-101` are looked at.
+   - Seen: `rescue: "club": access is denied` and exit 2. `check` does the same, and so does `repair` with mode 300.
+3. **In a shared temporary folder, `--force` refuses your own file if it has a second hard link.**
+   - Input: `mkdir -m 1777 t; echo old > t/f; ln t/f t/g; tmp/main fetch club t/f -f`
+   - Right: t/f holds `cups`, and t/g keeps the old bytes, as NOTES.md says and as happens in a folder with mode 755. If the refusal is wanted, it should be one line, and in NOTES.md.
+   - Seen: `A write was denied, because every user can write its folder, … (said once an hour)`, then `rescue: "t/f": access is denied`, and exit 2. In such a folder, `repair` also refuses a damaged disk that has a second hard link.
+4. **The "Unrecoverable" line is wider than 80 columns after four or more losses.**
+   - Input: `tmp/main watch 1 2 3 4`
+   - Right: NOTES.md says that `watch` and `play` fit 80 columns.
+   - Seen: 81 columns, and 104 with all of 11 disks. It only wraps, so this hardly matters.
+
+### For the owner to decide
+README.md names both of these gaps. I saw each of them.
+
+1. **Should `store` refuse a file that changes while it's being read?** If the file is edited and also grows, `store` keeps a mix of old and new bytes that the file never held. It exits with 0, `check` says that all is sound, and `fetch` gives back the mix. An edit that keeps the size is noticed, and the file is read again. `cp` has this risk too, but README.md only mentions it as a limit of the proofs.
+   - Input: `head -c 500000000 /dev/zero > f; tmp/main store f big & sleep 0.05; printf A | dd of=f conv=notrunc; printf Z >> f; wait`. In five runs of five, the stored file ended with the Z, but lacked the A that was written before it.
+   - With a sound 205 MB SQLite database, and one transaction that added a row during `store`, the fetched copy was "malformed" in five runs of six.
+   - A file that's emptied to be saved again just then is stored as empty, with `Stored 0 bytes on 7 disks.` and exit 0.
+2. **Should `check` compare the parity too?** Store 26 bytes on 5 disks, flip a bit at offset 46 of disk-1, and give it a new checksum. `check` and `repair` both say `All 5 disks are sound.` Then delete just disk 2, 4 or 5, and `fetch` stops with exit 2, though three disks are as they were written. It takes a deliberate forgery, and gives no wrong bytes.
