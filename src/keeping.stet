@@ -1,10 +1,10 @@
 // The commands that keep a user's own file on disks that are real files.
 import io
-import ./disk_file { max_file_size }
 import ./disk_folder
 import ./disks { Unrecoverable }
 import ./league { League, Round }
 import ./old_file
+import ./original
 import ./rescue
 import ./survey { Survey }
 import ./volume { Volume, is_stored }
@@ -41,10 +41,10 @@ pub fn store(file: Path, path: Path, league: League) -> Ending {
   claim before disk_folder.write(_, made, _, overwrite) {
     overwrite == :nothing
       and made.label.league == league
-      and any io.read(_, _) returned contents { is_stored(made.label, made.blocks, contents) }
+      and any original.read(_) returned contents { is_stored(made.label, made.blocks, contents) }
   }
 
-  volume = Volume(league, io.read(file, max_file_size))
+  volume = Volume(league, original.read(file))
   folder = io.Folder.open_or_create(path)
   _lock = disk_folder.lock(folder)
   if not folder.list_names().is_empty() { fail io.error(path, :not_empty) }

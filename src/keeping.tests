@@ -5,6 +5,7 @@ import server/scenarios {
 }
 import ./helpers { league_of, noise }
 import ./main
+import ./disk_file
 
 const cups = "1971 Lost Ball Urn  Nell Ivers\n1974 Muddy Sock     Fay Tanaka\nend"
 
