@@ -16,6 +16,7 @@
 9. However many of its disks are lost or mixed up, I'm never given wrong bytes.
 10. No command changes or removes a sound disk, even if it fails or is stopped halfway. `check` and `fetch` change no disk at all.
 11. However `fetch --force` ends, even if it's stopped halfway, an existing FILE holds either all that it held before, or exactly the stored bytes. If the rescue is refused or unrecoverable, FILE is untouched.
+12. If my file's size or modification time changes while it's being read, that reading is never stored.
 
 ## Other rules that a user would notice
 - In `watch`, the player only picks the disks. `play` also lets them find each step.
@@ -34,6 +35,7 @@
 - Only `disk-1` to `disk-101`, spelled just so, are looked at. One that's past the end of the set is ignored, unless it's a sound disk of another store or can't be read. `fetch` passes over an unreadable one without a report, so long as the set's own disks are enough.
 - If any disk can't be read and the sound ones aren't enough, `fetch` names the first that it couldn't read and exits with 2, however many others are lost.
 - A folder or a pipe with a disk's name is a damaged disk. `repair` won't replace it, and exits with 2.
+- `store` refuses at once if FILE's size or modification time has changed. If only something else has, as after a `chmod`, an edit that puts the time back or a rename over FILE, it reads it again, and refuses after three readings.
 - `store` also makes any missing folders above FOLDER. A hidden file is enough to make a folder not empty.
 - A `store` that fails or is stopped keeps the disks that it has finished. If no more than two are missing, `repair` adds them.
 - A command that's killed may leave a hidden temporary file beside the one that it was writing. The next write of that file removes it.

@@ -1,4 +1,5 @@
 import file_details
+import sim
 import server/scenarios {
   CommandResult, check_all_or_nothing, check_concurrent, main_host, read_file, read_file_bytes,
   remove_file, run_command, start_command, write_file,
@@ -69,6 +70,51 @@ test "store makes no folder for a bad prime or a missing file" with scenarios {
 
     expect run_harmless("store gone club") == refusal("\"gone\": no such file or folder")
     expect not main_host().edit_disk(disk => disk.is_folder("club"))
+  })
+}
+
+type Change = edit_in_place | edit_and_grow | empty_out | hidden_edit | chmod | swap_for_other
+
+// Changes cups.txt, as another program would.
+fn Change.make(self) {
+  file = io.open_to_write("cups.txt")
+  before = file_details.metadata_of(file)
+  match self {
+    :edit_in_place => file.write_at(0, "A")
+    :edit_and_grow => {
+      file.write_at(0, "A")
+      file.add("Z")
+    }
+    :empty_out => file.resize(0)
+    :hidden_edit => {
+      file.write_at(0, "A")
+      file_details.set_metadata(file, modified: before.modified)
+    }
+    :chmod => file_details.chmod("cups.txt", 0o600)
+    :swap_for_other => io.rename("other.txt", "cups.txt")
+  }
+}
+
+test "store keeps no reading that a change overlapped" with scenarios {
+  // The first three operations are a look at the file, the reading and another look.
+  (change, operation) = (each(Change.all), each(1..=4))
+  with_tool(() => {
+    scenarios.wait(1s)  // An edit within a tick of the last one keeps the file's times.
+    (result, _) = sim.pause_at_file_operation(
+      operation,
+      1m,
+      () => run_command("store cups.txt club"),
+      _ => main_host().run_function(() => change.make() catch _ { panic("no change") }),
+    )
+
+    if operation is 2 | 3 and change is :edit_in_place | :edit_and_grow | :empty_out {
+      expect result == refusal("\"cups.txt\": it has changed since it was read")
+      expect not main_host().edit_disk(disk => disk.is_folder("club"))
+    } else {
+      expect result.exit_code == 0
+      expect run_command("fetch club").stdout
+        == if operation == 4 { cups } else { read_file("cups.txt") }
+    }
   })
 }
 
