@@ -267,6 +267,58 @@ test "fetch passes over an unreadable name past the end of the set" with scenari
   })
 }
 
+fn doubt(number: Int) -> CommandResult {
+  refusal(
+    "the sound disks may be from another store, since more lie damaged or unreadable past their "
+      + "set, from disk {number} on (if not, move disk-{number} and the rest away)"
+  )
+}
+
+test "one stray disk doesn't stand for a larger set" with scenarios {
+  (command, loss) = (each(readers), each(Loss.damaged, Loss.unreadable))
+  with_tool(() => {
+    expect run_command("store cups.txt club").exit_code == 0
+    write_file("rota", "the tea rota\n")
+    expect run_command("store rota away -p 3").exit_code == 0
+    copy_file("away/disk-1", "club/disk-1")
+    for number in 2..=7 { _ = lose(number, loss) }
+    expect run_harmless(command)
+      == if loss == :damaged or command.starts_with("fetch") {
+        doubt(4)
+      } else {
+        refusal("\"club/disk-2\": access is denied")
+      }
+  })
+}
+
+test "it takes more extra disks than sound ones to refuse a rescue" with scenarios {
+  with_tool(() => {
+    write_file("other.txt", "the tea rota\n")
+    expect run_command("store other.txt club -p 3").stdout == "Stored 13 bytes on 3 disks.\n"
+    for number in 2..=4 { write_file("club/disk-{number}", "scribble\n") }
+    write_file("club/notes.txt", "not a disk\n")
+    expect run_harmless("fetch club") == CommandResult {
+      stdout: "the tea rota\n",
+      stderr: "Disk 2 is damaged.\nDisk 3 is damaged.\n",
+    }
+
+    write_file("club/disk-5", "scribble\n")
+    write_file("cups.txt", "1974 Muddy Sock     Fay Tanaka\n")
+    for command in ["fetch club cups.txt -f", "repair club", "check club"] {
+      expect run_harmless(command) == doubt(4)
+    }
+
+    expect run_command("store cups.txt after -p 5").stdout == "Stored 31 bytes on 5 disks.\n"
+    for number in [1, 2, 3, 6, 7, 101] { write_file("after/disk-{number}", "scribble\n") }
+    expect run_harmless("check after") == reported("check", 1, [
+      "Disk 1 is damaged.",
+      "Disk 2 is damaged.",
+      "Disk 3 is damaged.",
+      "Unrecoverable: disks 1, 2 and 3 are lost, and parity can only make up for two.",
+    ])
+  })
+}
+
 test "fetch gets past a drive that fails at any one call on a disk" with scenarios {
   with_club(() => {
     var reports = Set<Text>()
