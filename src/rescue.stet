@@ -24,6 +24,9 @@ pub fn contents_of(take found: Survey) -> List<u8> fails Unrecoverable | WrongDi
   claim (fails Unrecoverable) == (before.lost.size > 2)
   claim if fails Unrecoverable { lost_disks } { lost_disks == before.lost }
 
+  // Every command gets its bytes here, so none goes by disks that may be strays in a larger set.
+  claim if succeeds { not before.is_outnumbered() }
+
   // Whatever was stored comes back, whatever is under the lost disks' names.
   claim every written: List<u8> {
     every stored: List<u8> {

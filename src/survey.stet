@@ -66,6 +66,12 @@ pub fn Survey.new(take files: List<DiskFile>) -> Survey fails NoSoundDisk | Mixe
   Survey { label, files, lost }
 }
 
+// Whether more names past the end of the set have something under them than it has sound disks.
+pub spec fn Survey.is_outnumbered(self) -> Bool {
+  count = @label.league.round_count()
+  @files[count..].count(file => file is not :missing) > count - @lost.size
+}
+
 // Whether each disk that isn't lost has its part of these blocks.
 pub spec fn Survey.agrees_with(self, blocks: [u8]) -> Bool {
   every round in 0..@label.league.round_count() { @lost.has(round) or @has_part(blocks, round) }
