@@ -12,11 +12,12 @@
 5. The fixtures are a true round robin, and any two rounds form one cycle through every team.
 6. Guests' matches hold no data, and each other team's parity is on the disk where it meets the first guest.
 7. Tens of megabytes come back in about a second.
-8. Whichever two of my file's disks are deleted, damaged or unreadable, `fetch` gives back every byte, using only the sound ones. Whichever two are deleted or damaged, `repair` makes every disk as it was first written.
+8. Whichever two of my file's disks are deleted, damaged or unreadable, `fetch` gives back every byte, using only the sound ones. Whichever two are deleted or damaged, `repair` makes every disk as it was first written. Rule 13 outranks this one.
 9. However many of its disks are lost or mixed up, I'm never given wrong bytes.
 10. No command changes or removes a sound disk, even if it fails or is stopped halfway. `check` and `fetch` change no disk at all.
 11. However `fetch --force` ends, even if it's stopped halfway, an existing FILE holds either all that it held before, or exactly the stored bytes. If the rescue is refused or unrecoverable, FILE is untouched.
 12. If my file's size or modification time changes while it's being read, that reading is never stored.
+13. If more names past the end of the sound disks' set have something damaged or unreadable under them than there are sound disks, `check`, `fetch` and `repair` never go ahead, and write nothing.
 
 ## Other rules that a user would notice
 - In `watch`, the player only picks the disks. `play` also lets them find each step.
@@ -32,7 +33,8 @@
 - Pauses (`--pause`, 1.5 s by default) and colors are only for a terminal.
 - A bad answer at a prompt is asked again. Disks there are separated by spaces or commas, but the command line refuses `2,5`.
 - In `play`, a team is named by its initial or its name, in either case. A team that can't restore a block counts as a miss, and a typo doesn't. An empty line takes a hint, and if the input ends, as with Ctrl-D, the remaining steps are all hints, with pauses in place of the questions.
-- Only `disk-1` to `disk-101`, spelled just so, are looked at. One that's past the end of the set is ignored, unless it's a sound disk of another store or can't be read. `fetch` passes over an unreadable one without a report, so long as the set's own disks are enough.
+- Only `disk-1` to `disk-101`, spelled just so, are looked at. One that's past the end of the set only counts toward rule 13, unless it's a sound disk of another store or can't be read. `fetch` passes over an unreadable one without a report, so long as the set's own disks are enough and rule 13 allows.
+- Rule 13's refusal comes after "Unrecoverable" and every other refusal, but before any attempt to write. So it's what you get even if the write would have failed.
 - If any disk can't be read and the sound ones aren't enough, `fetch` names the first that it couldn't read and exits with 2, however many others are lost.
 - A folder or a pipe with a disk's name is a damaged disk. `repair` won't replace it, and exits with 2.
 - `store` refuses at once if FILE's size or modification time has changed. If only something else has, as after a `chmod`, an edit that puts the time back or a rename over FILE, it reads it again, and refuses after three readings.

@@ -115,16 +115,7 @@ pub fn fetch(path: Path, target: Path?, is_forced: Bool) -> Ending {
 // The report waits for the file, so that a failure to replace it is the only line.
 fn rescue_over(file: Path, take found: Survey) -> Ending {
   report = losses(found)
-  contents = rescue.contents_of(found) catch e {
-    Stream.error.print_all(report)
-    match e {
-      Unrecoverable(reason) => Stream.error.print(wording.unrecoverable(reason.lost_disks))
-      rescue.WrongDigest(reason) => fail reason
-    }
-
-    return :unrecoverable
-  }
-
+  contents = rescue_or_report(found, report, :error) else return :unrecoverable
   old_file.replace(file, contents)
   Stream.error.print_all(report)
   :done
@@ -211,10 +202,31 @@ fn losses(found: Survey) -> List<Text> {
 
 // Reports the lost disks, and returns the stored file unless there are too many.
 fn report_and_rescue(take found: Survey, stream: Stream) -> List<u8>? {
-  stream.print_all(losses(found))
-  rescue.contents_of(found) catch Unrecoverable(e) {
-    stream.print(wording.unrecoverable(e.lost_disks))
-    return none
+  claim if succeeds { (result is none) == ((old found).lost.size > 2) }
+
+  report = losses(found)
+  contents = try rescue_or_report(found, report, stream)
+  stream.print_all(report)
+  contents
+}
+
+// Only prints the report if the file can't be had. Disks that may be another store's get none.
+fn rescue_or_report(take found: Survey, report: [Text], stream: Stream) -> List<u8>? {
+  claim if succeeds { (result is none) == ((old found).lost.size > 2) }
+
+  rescue.contents_of(found) catch e {
+    match e {
+      Unrecoverable(reason) => {
+        stream.print_all(report)
+        stream.print(wording.unrecoverable(reason.lost_disks))
+        return none
+      }
+      rescue.WrongDigest(reason) => {
+        stream.print_all(report)
+        fail reason
+      }
+      rescue.Outnumbered(reason) => fail reason
+    }
   }
 }
 

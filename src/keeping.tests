@@ -269,8 +269,8 @@ test "fetch passes over an unreadable name past the end of the set" with scenari
 
 fn doubt(number: Int) -> CommandResult {
   refusal(
-    "the sound disks may be from another store, since more lie damaged or unreadable past their "
-      + "set, from disk {number} on (if not, move disk-{number} and the rest away)"
+    "the sound disks may be from another store, as disk {number} and others past their set "
+      + "outnumber them (if not, move disk-{number} and the rest away)"
   )
 }
 
@@ -316,6 +316,29 @@ test "it takes more extra disks than sound ones to refuse a rescue" with scenari
       "Disk 3 is damaged.",
       "Unrecoverable: disks 1, 2 and 3 are lost, and parity can only make up for two.",
     ])
+  })
+}
+
+test "extra disks are weighed against the sound ones, and other refusals come first"
+    with scenarios {
+  (lost, extra) = (each(0..=2), each(0..=6))
+  with_club(() => {
+    for number in 1..=lost { _ = lose(number, :deleted) }
+    for i in 0..extra {
+      _ = lose(101 - 7 * i, if i % 2 == 0 { :damaged } else { :unreadable })
+    }
+
+    result = run_harmless("fetch club")
+    if extra > 5 - lost {
+      expect result == doubt(101 - 7 * (extra - 1))
+    } else {
+      expect result.exit_code == 0 and result.stdout == cups
+    }
+
+    expect run_harmless("fetch club club/disk-3 -f")
+      == refusal("that file would take the place of disk 3")
+    write_file("club/disk-3", disk_file.seal(Volume(league_of(5), cups).label, 2, noise(22)))
+    expect run_harmless("fetch club").stderr.ends_with("but don't hold the stored file\n")
   })
 }
 

@@ -132,6 +132,7 @@ fn main() -> u8 {
       story.NothingPicked(_) => io.report(2, "rescue: the input ended before any disk was picked")
       survey.MixedStores(reason) => io.report(2, "rescue: {reason}")
       rescue.WrongDigest(reason) => io.report(2, "rescue: {reason}")
+      rescue.Outnumbered(reason) => io.report(2, "rescue: {reason}")
       keeping.NameOfDisk(reason) => io.report(2, "rescue: {reason}")
       keeping.NeedsForce(reason) => io.report(2, "rescue: {reason}")
       io.Error(reason) => io.report(2, "rescue: {reason}")

@@ -8,6 +8,7 @@ import ./layout
 import ./league { Round }
 import ./survey { Survey }
 import ./volume { Volume, is_stored }
+import ./wording
 import ./zigzag
 
 // It takes a disk that was edited and then given a new checksum.
@@ -19,7 +20,17 @@ pub WrongDigest is Shown {
   }
 }
 
-pub fn contents_of(take found: Survey) -> List<u8> fails Unrecoverable | WrongDigest {
+// The sound disks may be strays among what's left of a larger set, which goes on from this disk.
+pub data Outnumbered { first: Round }
+
+pub Outnumbered is Shown {
+  fn text(self) -> LogLine {
+    number = wording.disk_number(@first)
+    "the sound disks may be from another store, as disk {number} and others past their set outnumber them (if not, move disk-{number} and the rest away)"
+  }
+}
+
+pub fn contents_of(take found: Survey) -> List<u8> fails Unrecoverable | WrongDigest | Outnumbered {
   spec before = old found
   claim (fails Unrecoverable) == (before.lost.size > 2)
   claim if fails Unrecoverable { lost_disks } { lost_disks == before.lost }
@@ -27,10 +38,11 @@ pub fn contents_of(take found: Survey) -> List<u8> fails Unrecoverable | WrongDi
   // Every command gets its bytes here, so none goes by disks that may be strays in a larger set.
   claim if succeeds { not before.is_outnumbered() }
 
-  // Whatever was stored comes back, whatever is under the lost disks' names.
+  // Otherwise whatever was stored comes back, whatever is under the lost disks' names.
   claim every written: List<u8> {
     every stored: List<u8> {
       if before.lost.size <= 2
+          and not before.is_outnumbered()
           and is_stored(before.label, written, stored)
           and before.agrees_with(written) {
         succeeds and result == stored
@@ -43,7 +55,7 @@ pub fn contents_of(take found: Survey) -> List<u8> fails Unrecoverable | WrongDi
     result.size == before.label.size and sha256_of(result) == before.label.digest
   }
 
-  (label, lost) = (found.label, found.lost)
+  (label, lost, extra) = (found.label, found.lost, found.first_outnumbering())
   plan = zigzag.plan(label.league, lost) else fail Unrecoverable { lost_disks: lost }
   var bytes = found.into_blocks()
   spec gathered = bytes
@@ -60,6 +72,7 @@ pub fn contents_of(take found: Survey) -> List<u8> fails Unrecoverable | WrongDi
   }
 
   if sha256(contents) != label.digest { fail WrongDigest {} }
+  if extra is some(first) { fail Outnumbered { first } }
   contents
 }
 

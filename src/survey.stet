@@ -72,6 +72,16 @@ pub spec fn Survey.is_outnumbered(self) -> Bool {
   @files[count..].count(file => file is not :missing) > count - @lost.size
 }
 
+// The first of those names, if they outnumber the sound disks.
+pub fn Survey.first_outnumbering(self) -> Round? {
+  claim (result is not none) == @is_outnumbered()
+
+  count = @label.league.round_count()
+  extras = @files[count..]
+  if extras.count(file => file is not :missing) <= count - @lost.size { return none }
+  count + (extras.find_where(file => file is not :missing) else panic("some were just counted"))
+}
+
 // Whether each disk that isn't lost has its part of these blocks.
 pub spec fn Survey.agrees_with(self, blocks: [u8]) -> Bool {
   every round in 0..@label.league.round_count() { @lost.has(round) or @has_part(blocks, round) }
