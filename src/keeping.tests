@@ -417,13 +417,30 @@ fn mode_of(file: Path) -> Int? {
   main_host().run_function(() => (file_details.metadata(file, false) catch _ { none })?.mode)
 }
 
+fn set_mode(file: Path, mode: Int) {
+  main_host().run_function(() => file_details.chmod(file, mode) catch _ { panic("no mode") })
+}
+
+fn disk_path(number: Int) -> Path { "club/disk-{number}" }
+
+test "a private file has private disks and copies" with scenarios {
+  with_tool(() => {
+    set_mode("cups.txt", 0o600)
+    expect run_command("store cups.txt club -p 3").exit_code == 0
+    expect run_command("fetch club out").exit_code == 0
+    remove_file("club/disk-2")
+    expect run_command("repair club").exit_code == 0
+    for number in 1..=3 { expect mode_of(disk_path(number)) == 0o600 }
+    expect mode_of("out") == 0o600
+  })
+}
+
 test "force replaces a file of any size, and keeps its permissions" with scenarios {
   (contents, mode) = (noise(each(0, 1, 5000)), each(0o600, 0o755, 0o666, 0o444, 0o200))
   with_tool(() => {
     write_file("noise", contents)
     expect run_command("store noise club").exit_code == 0
-    main_host()
-      .run_function(() => file_details.chmod("cups.txt", mode) catch _ { panic("no mode") })
+    set_mode("cups.txt", mode)
     var files = all_files()
     files["cups.txt"] = contents
     expect run_command("fetch club cups.txt --force") == CommandResult {}
@@ -468,7 +485,7 @@ test "a file that can't be replaced is refused in one line" with scenarios {
   with_club(() => {
     remove_file("club/disk-2")
     write_file("locked/out", "mine")
-    main_host().run_function(() => file_details.chmod("locked", 0o555) catch _ { panic("no mode") })
+    set_mode("locked", 0o555)
     make_link("club/disk-2", "dangling")
     for (file, message) in [
       ("club", "\"club\": it's a folder"),
