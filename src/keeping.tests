@@ -1,5 +1,6 @@
 import file_details
 import sim
+import system
 import server/scenarios {
   CommandResult, check_all_or_nothing, check_concurrent, main_host, read_file, read_file_bytes,
   remove_file, run_command, start_command, write_file,
@@ -432,6 +433,115 @@ test "a private file has private disks and copies" with scenarios {
     expect run_command("repair club").exit_code == 0
     for number in 1..=3 { expect mode_of(disk_path(number)) == 0o600 }
     expect mode_of("out") == 0o600
+  })
+}
+
+type Mode = Int where 0 <= it <= 0o777
+
+// What the ticket gives a new file that's made from files with these modes.
+fn expected_mode(sources: [Int], umask: Int) -> Int {
+  var mode = 0o666
+  for source in sources {
+    if (source & 0o040) == 0 { mode &= 0o707 }
+    if (source & 0o004) == 0 { mode &= 0o770 }
+  }
+
+  mode & ~umask
+}
+
+fn set_umask(umask: Int) {
+  main_host().edit_disk(disk => { disk.default_umask = umask })
+}
+
+test "new disks are only open to those who can read the file" (drawn: Mode) with scenarios {
+  (mode, umask) = (drawn | 0o400, each(0, 0o022, 0o077))
+  with_tool(() => {
+    set_umask(umask)
+    set_mode("cups.txt", mode)
+    make_link("cups.txt", "link")
+    expect run_command("store link club -p 3").exit_code == 0
+    for number in 1..=3 {
+      expect mode_of(disk_path(number)) == expected_mode([mode], umask)
+    }
+  })
+}
+
+test "rebuilt disks and new copies are only open to those who can read every sound disk" (
+  sound: [Mode; 3],
+  damaged: Mode,
+  extra: Mode,
+) with scenarios {
+  (modes, umask) = (sound.map(mode => Int(mode) | 0o400), each(0, 0o022))
+  with_club(() => {
+    set_umask(umask)
+    for i, mode in modes { set_mode(disk_path(2 * i + 1), mode) }
+    remove_file("club/disk-2")
+    for (number, mode) in [(4, damaged), (6, extra)] {
+      write_file("club/disk-{number}", "scribble")
+      set_mode(disk_path(number), mode | 0o400)
+    }
+
+    expect run_command("fetch club out").exit_code == 0
+    expect run_command("repair club").exit_code == 0
+    expected = expected_mode(modes, umask)
+    expect mode_of("out") == expected
+    expect mode_of("club/disk-2") == expected and mode_of("club/disk-4") == expected
+  })
+}
+
+test "a device's disks have the usual mode" with scenarios {
+  with_tool(() => {
+    write_file("/dev/tape", cups)
+    set_mode("/dev/tape", 0o600)
+    expect run_command("store /dev/tape club").exit_code == 0
+    expect mode_of("club/disk-1") == 0o644
+  })
+}
+
+// Every file that anyone but its owner may use, even a hidden one, unless it's only a scribble.
+fn exposed_files() -> List<Text> {
+  all_files().filter_map((name, contents) => {
+    mode = try mode_of(system.any_path(name))
+    if (mode & 0o077) == 0 or contents == "scribble".bytes { return none }
+    copy name
+  })
+}
+
+test "a private file is never exposed, even while it's being written" with scenarios {
+  command =
+    each("store cups.txt new -p 3", "fetch club out", "fetch club cups.txt -f", "repair club")
+  with_tool(() => {
+    remove_file("other.txt")
+    set_mode("cups.txt", 0o600)
+    expect run_command("store cups.txt club -p 3").exit_code == 0
+    var operation = 1
+    loop {
+      for name in all_files().keys() {
+        if name == "out" or name.starts_with("new/") { remove_file(name) }
+      }
+
+      write_file("club/disk-2", "scribble")
+      set_mode("club/disk-2", 0o666)
+      (result, exposed) =
+        sim.pause_at_file_operation(operation, 1m, () => run_command(command), _ => exposed_files())
+      expect result.exit_code == 0 and exposed_files() == []
+      expect (exposed else break) == []
+      operation += 1
+    }
+  })
+}
+
+test "a copy is private even if the file that force was to replace has gone" with scenarios {
+  with_club(() => {
+    set_mode("club/disk-1", 0o600)
+    (result, _) = sim.pause_at_file_operation(
+      50,
+      1m,
+      () => run_command("fetch club other.txt -f"),
+      _ => remove_file("other.txt"),
+    )
+
+    expect result == CommandResult {} and mode_of("other.txt") == 0o600
   })
 }
 
