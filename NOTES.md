@@ -18,6 +18,7 @@
 11. However `fetch --force` ends, even if it's stopped halfway, an existing FILE holds either all that it held before, or exactly the stored bytes. If the rescue is refused or unrecoverable, FILE is untouched.
 12. If my file's size or modification time changes while it's being read, that reading is never stored.
 13. If more names past the end of the sound disks' set have something damaged or unreadable under them than there are sound disks, `check`, `fetch` and `repair` never go ahead, and write nothing.
+14. If everyone but me is denied my file, going by its mode, they're denied its disks and newly fetched copies too, even while those are being written.
 
 ## Other rules that a user would notice
 - In `watch`, the player only picks the disks. `play` also lets them find each step.
@@ -38,6 +39,9 @@
 - If any disk can't be read and the sound ones aren't enough, `fetch` names the first that it couldn't read and exits with 2, however many others are lost.
 - A folder or a pipe with a disk's name is a damaged disk. `repair` won't replace it, and exits with 2.
 - `store` refuses at once if FILE's size or modification time has changed. If only something else has, as after a `chmod`, an edit that puts the time back or a rename over FILE, it reads it again, and refuses after three readings.
+- Whoever may read a new disk or copy gets what the umask allows, which may include writing. Its owner's access doesn't depend on FILE's, and FOLDER gets the usual mode.
+- A new copy that only the group or only others may read is made private instead, if its folder can't be listed or another program is saving that name.
+- A damaged disk's mode, owner and group aren't kept. But one that can't be read isn't known to be damaged, so it still stops `repair`.
 - `store` also makes any missing folders above FOLDER. A hidden file is enough to make a folder not empty.
 - A `store` that fails or is stopped keeps the disks that it has finished. If no more than two are missing, `repair` adds them.
 - A command that's killed may leave a hidden temporary file beside the one that it was writing. The next write of that file removes it.

@@ -1,9 +1,11 @@
 // Reads and writes the disks in a folder.
 import file_changes { SaveOptions }
+import file_details
 import io
 import system { Overwrite }
 import ./disk_file { header_size, max_disks }
 import ./league { Round }
+import ./privacy { Mode }
 import ./survey { DiskFile, Survey }
 import ./volume { Volume }
 import ./wording
@@ -55,17 +57,16 @@ pub fn read(folder: io.Folder, may_skip_unreadable: Bool = false) -> Survey {
   found
 }
 
-// What isn't a regular file is given as empty.
 fn read_disk(folder: io.Folder, round: Round) -> DiskFile {
   file = folder.open(disk_name(round)) catch e {
     match e.reason {
       :missing => return :missing
-      :link | :is_folder | :not_file => return :bytes([])
+      :link | :is_folder | :not_file => return :not_file
       else => fail e
     }
   }
 
-  :bytes(read_image(file, round))
+  :bytes(read_image(file, round), file_details.metadata_of(file).mode)
 }
 
 // What plainly isn't this disk is given as empty, since it may be huge.
@@ -83,12 +84,14 @@ pub fn is_sound(file: Path, round: Round) -> Bool {
 
 // Each disk is written under another name and then renamed, so it appears whole or not at all, and
 // a link at its name can't lead the write to a sound disk.
-pub fn write(folder: io.Folder, volume: Volume, rounds: [Round], overwrite: Overwrite) {
+pub fn write(folder: io.Folder, volume: Volume, rounds: [Round], overwrite: Overwrite, mode: Mode) {
   claim before file_changes.SaveBatch.stage(_, _, name, given, _) {
-    given.overwrite == overwrite and any round in rounds { name == disk_name(round) }
+    given.overwrite == overwrite
+      and given.mode == mode
+      and any round in rounds { name == disk_name(round) }
   }
 
-  options = SaveOptions { mode: 0o666, overwrite }
+  options = SaveOptions { mode, overwrite }
   file_changes.save_many(
     batch => for round in rounds {
       batch.stage(folder, disk_name(round), options, add => add(volume.image(round)))

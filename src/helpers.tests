@@ -52,7 +52,7 @@ pub fn plain_stripe(prime: Int, contents: [u8]) -> List<List<u8>> {
 pub fn files_of(prime: Int, contents: [u8]) -> List<DiskFile> {
   volume = Volume(league_of(prime), contents)
   List.filled_by(max_disks, round => if round < prime {
-    DiskFile.bytes(volume.image(round))
+    DiskFile.bytes(volume.image(round), 0o644)
   } else {
     :missing
   })

@@ -3,6 +3,7 @@ import io
 import ./disk_folder
 import ./disks { Unrecoverable }
 import ./league { League, Round }
+import ./new_file
 import ./old_file
 import ./original
 import ./rescue
@@ -38,18 +39,22 @@ pub fn store(file: Path, path: Path, league: League) -> Ending {
     io.Folder.lock,
     disk_folder.write,
   ]
-  claim before disk_folder.write(_, made, _, overwrite) {
+  claim before disk_folder.write(_, made, _, overwrite, mode) {
     overwrite == :nothing
       and made.label.league == league
-      and any original.read(_) returned contents { is_stored(made.label, made.blocks, contents) }
+      and any original.read(_) returned reading {
+        is_stored(made.label, made.blocks, reading.contents) and mode == reading.disk_mode
+      }
   }
 
-  volume = Volume(league, original.read(file))
+  original.Reading { contents, disk_mode } = original.read(file)
+  volume = Volume(league, contents)
+  _ = take contents  // The disks have all of it now.
   folder = io.Folder.open_or_create(path)
   _lock = disk_folder.lock(folder)
   if not folder.list_names().is_empty() { fail io.error(path, :not_empty) }
 
-  disk_folder.write(folder, volume, league.rounds(), :nothing)
+  disk_folder.write(folder, volume, league.rounds(), :nothing, disk_mode)
   Console.print(
     "Stored {volume.label.size.with_noun("byte", "bytes")} on {league.round_count()} disks."
   )
@@ -79,12 +84,16 @@ pub fn check(path: Path) -> Ending {
 // Nothing is written until all of the file is back, and has been checked.
 pub fn fetch(path: Path, target: Path?, is_forced: Bool) -> Ending {
   // It gives out nothing but the rescued bytes, and only replaces a file if it's forced to.
-  claim never uses files except [files.read, io.Folder.lock, io.save_new, old_file.replace]
-  claim before io.save_new(_, given, _) { rescue.contents_of returned given }
+  claim never uses files except [files.read, io.Folder.lock, new_file.save, old_file.replace]
+  claim before new_file.save(_, given, _) { rescue.contents_of returned given }
   claim before io.write_stdout(given) { rescue.contents_of returned given }
-  claim before old_file.replace(_, given) { is_forced and rescue.contents_of returned given }
+  claim before old_file.replace(_, given, _) { is_forced and rescue.contents_of returned given }
   claim if succeeds and result != :done { old_file.replace never called }
-  claim before old_file.replace(file, _) { refuse_disk(file, path) returned _ }
+  claim before old_file.replace(file, _, _) { refuse_disk(file, path) returned _ }
+  claim before new_file.save(_, _, mode) {
+    last disk_folder.read(_) returned seen and seen.keeps_secret(mode)
+  }
+
   claim Console.print never called
   claim if succeeds {
     every disk_folder.read(_) returned seen { (result == :done) == (seen.lost.size <= 2) }
@@ -107,16 +116,17 @@ pub fn fetch(path: Path, target: Path?, is_forced: Bool) -> Ending {
   }
 
   if target is some(file) { refuse_disk_name(file, path, found) }
+  mode = found.new_mode()
   contents = report_and_rescue(found, :error) else return :unrecoverable
-  if target is some(file) { io.save_new(file, contents) } else { io.write_stdout(contents) }
+  if target is some(file) { new_file.save(file, contents, mode) } else { io.write_stdout(contents) }
   :done
 }
 
 // The report waits for the file, so that a failure to replace it is the only line.
 fn rescue_over(file: Path, take found: Survey) -> Ending {
-  report = losses(found)
+  (report, mode) = (losses(found), found.new_mode())
   contents = rescue_or_report(found, report, :error) else return :unrecoverable
-  old_file.replace(file, contents)
+  old_file.replace(file, contents, mode)
   Stream.error.print_all(report)
   :done
 }
@@ -140,7 +150,7 @@ fn refuse_disk_name(file: Path, path: Path, found: Survey) {
       // It may really be missing. But the file's name was looked up, so one that can't be is
       // another.
       :unreadable => io.is_within(file, place) catch _ { false }
-      :bytes(_) => false
+      :not_file | :bytes(_, _) => false
     }
 
     if is_in_place { fail NameOfDisk { round } }
@@ -158,8 +168,13 @@ pub fn repair(path: Path) -> Ending {
     disk_folder.write,
   ]
   claim before disk_folder.read(_, may_skip_unreadable) { not may_skip_unreadable }
-  claim before disk_folder.write(_, made, rounds, _) {
+  claim before disk_folder.write(_, made, rounds, _, _) {
     last disk_folder.read(_) returned seen and rounds == seen.lost and made.label == seen.label
+  }
+
+  // A new disk is as secret as the sound ones, and inherits nothing from a damaged one.
+  claim before disk_folder.write(_, _, _, overwrite, mode) {
+    overwrite == :anything and last disk_folder.read(_) returned seen and seen.keeps_secret(mode)
   }
 
   claim if succeeds {
@@ -169,14 +184,14 @@ pub fn repair(path: Path) -> Ending {
   folder = io.Folder.open_to_edit(path)
   _lock = disk_folder.lock(folder)
   found = disk_folder.read(folder) catch survey.NoSoundDisk(_) { return none_sound(:output) }
-  (league, lost) = (found.label.league, found.lost)
+  (league, lost, mode) = (found.label.league, found.lost, found.new_mode())
   contents = report_and_rescue(found, :output) else return :unrecoverable
   if lost.is_empty() {
     folder.sync()  // An earlier run may have been stopped just before it did this.
     return all_sound(league)
   }
 
-  disk_folder.write(folder, Volume(league, contents), lost, :link)
+  disk_folder.write(folder, Volume(league, contents), lost, :anything, mode)
   Console.print("Rebuilt {wording.disks(lost)}.")
   :done
 }
@@ -193,7 +208,7 @@ fn losses(found: Survey) -> List<Text> {
     state = match found.files[round] {
       :missing => "is missing"
       :unreadable => "can't be read"
-      :bytes(_) => "is damaged"
+      :not_file | :bytes(_, _) => "is damaged"
     }
 
     "Disk {wording.disk_number(round)} {state}."
@@ -203,6 +218,7 @@ fn losses(found: Survey) -> List<Text> {
 // Reports the lost disks, and returns the stored file unless there are too many.
 fn report_and_rescue(take found: Survey, stream: Stream) -> List<u8>? {
   claim if succeeds { (result is none) == ((old found).lost.size > 2) }
+  claim if stream == :error { Console.print never called }
 
   report = losses(found)
   contents = try rescue_or_report(found, report, stream)
@@ -213,6 +229,7 @@ fn report_and_rescue(take found: Survey, stream: Stream) -> List<u8>? {
 // Only prints the report if the file can't be had. Disks that may be another store's get none.
 fn rescue_or_report(take found: Survey, report: [Text], stream: Stream) -> List<u8>? {
   claim if succeeds { (result is none) == ((old found).lost.size > 2) }
+  claim if stream == :error { Console.print never called }
 
   rescue.contents_of(found) catch e {
     match e {
@@ -251,5 +268,7 @@ fn Stream.print(self, line: Str) {
 }
 
 fn Stream.print_all(self, lines: [Text]) {
+  claim if self == :error { Console.print never called }
+
   for line in lines { @print(line) }
 }

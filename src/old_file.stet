@@ -2,6 +2,7 @@
 import file_changes { SaveOptions }
 import file_details
 import io
+import ./privacy { Mode }
 
 // Returns the path of the regular file that the user means, since a link to it should stay a link.
 // Nothing else can be replaced all at once.
@@ -16,8 +17,9 @@ pub fn find(file: Path) -> Path {
 }
 
 // The contents are written under another name, with the file's permissions, and then renamed over
-// it. Unlike `io.save`, this replaces a read-only file too.
-pub fn replace(file: Path, contents: [u8]) {
+// it. Unlike `io.save`, this replaces a read-only file too. The mode is only used if the file has
+// gone by now.
+pub fn replace(file: Path, contents: [u8], mode: Mode) {
   // It never opens the file to write in place.
   claim never uses files except [
     file_details.with_parent,
@@ -25,7 +27,7 @@ pub fn replace(file: Path, contents: [u8]) {
     file_changes.SaveBatch.stage,
   ]
 
-  options = SaveOptions { mode: 0o666, overwrite: :read_only }
+  options = SaveOptions { mode, overwrite: :read_only }
   file_details.with_parent(file, (folder, name) => {
     file_changes.save_many(batch => batch.stage(folder, name, options, add => add(contents)))
   })

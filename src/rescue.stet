@@ -80,6 +80,8 @@ pub fn contents_of(take found: Survey) -> List<u8> fails Unrecoverable | WrongDi
 pub proof fn stored_disks_agree(found: Survey, made: Volume, round: Round) {
   require found.label == made.label, round < made.label.league.round_count()
   claim if made.image(round) returns image {
-    if found.files[round] == :bytes(image) { found.has_part(made.blocks, round) }
+    if found.files[round] is :bytes(held, _) and held == image {
+      found.has_part(made.blocks, round)
+    }
   }
 }

@@ -7,7 +7,7 @@ test "every byte comes back, whichever two disks are lost" {
   for first in 0..prime {
     for second in 0..prime {
       var files = files_of(prime, contents)
-      if edit files[first] is :bytes(image) { image[image.size / 2] ^= 1 }
+      if edit files[first] is :bytes(image, _) { image[image.size / 2] ^= 1 }
       files[second] = :missing
       expect contents_of(Survey(files)) == contents
     }
@@ -18,7 +18,7 @@ test "any contents come back from the largest set" (contents: List<u8>, first: u
   var files = files_of(101, contents)
   expect contents_of(Survey(files)) == contents
   files[first % 101] = :missing
-  files[second % 101] = :bytes(copy contents)
+  files[second % 101] = :bytes(copy contents, 0o644)
   expect contents_of(Survey(files)) == contents
 }
 
@@ -30,7 +30,7 @@ test "a third loss is unrecoverable, even for an empty file" {
 
 test "a disk with a forged checksum doesn't give wrong bytes" {
   var files = files_of(5, "twelve bytes")
-  files[1] = :bytes(disk_file.seal(Survey(files).label, 1, "fake"))
+  files[1] = :bytes(disk_file.seal(Survey(files).label, 1, "fake"), 0o644)
   if each(true, false) { files[0] = :missing }
   expect contents_of(Survey(files)) fails WrongDigest {}
 }

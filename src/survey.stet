@@ -2,10 +2,11 @@
 import parallel
 import ./disk_file { Label, is_disk, max_disks }
 import ./league { Round }
+import ./privacy { Mode }
 import ./wording { disk_number }
 
 // What's under one disk's name.
-pub type DiskFile = missing | unreadable | bytes(List<u8>)
+pub type DiskFile = missing | unreadable | not_file | bytes(List<u8>, mode: Int)
 
 pub data NoSoundDisk {}
 
@@ -19,7 +20,7 @@ pub MixedStores is Shown {
 }
 
 pub spec fn is_sound(files: [DiskFile], label: Label, round: Round) -> Bool {
-  round < files.size and files[round] is :bytes(image) and is_disk(image, label, round)
+  round < files.size and files[round] is :bytes(image, _) and is_disk(image, label, round)
 }
 
 // It has a file for every name that a disk could have, even past the end of this set.
@@ -82,6 +83,23 @@ pub fn Survey.first_outnumbering(self) -> Round? {
   count + (extras.find_where(file => file is not :missing) else panic("some were just counted"))
 }
 
+// The mode for a rebuilt disk or a new copy. A lost disk has no say in it.
+pub fn Survey.new_mode(self) -> Mode {
+  claim @keeps_secret(result)
+
+  privacy.mode_for(@label.league.rounds().filter_map(round => {
+    if @files[round] is :bytes(_, mode) and not @lost.has(round) { mode } else { none }
+  }))
+}
+
+pub spec fn Survey.keeps_secret(self, mode: Mode) -> Bool {
+  every round in 0..@label.league.round_count() {
+    if @files[round] is :bytes(_, source) and not @lost.has(round) {
+      privacy.keeps_secret(mode, source)
+    }
+  }
+}
+
 // Whether each disk that isn't lost has its part of these blocks.
 pub spec fn Survey.agrees_with(self, blocks: [u8]) -> Bool {
   every round in 0..@label.league.round_count() { @lost.has(round) or @has_part(blocks, round) }
@@ -89,7 +107,7 @@ pub spec fn Survey.agrees_with(self, blocks: [u8]) -> Bool {
 
 pub spec fn Survey.has_part(self, blocks: [u8], round: Round) -> Bool {
   size = @label.blocks_size()
-  round < @files.size and @files[round] is :bytes(image) and every at in 0..size {
+  round < @files.size and @files[round] is :bytes(image, _) and every at in 0..size {
     blocks.get(round * size + at) == image.get(disk_file.header_size + at)
   }
 }
@@ -104,7 +122,7 @@ pub fn Survey.into_blocks(take self) -> List<u8> {
   var blocks = List.filled(count * size, u8(0)), files = take @files
   for round in 0..count {
     // Each file is dropped as it's copied, so that the disks aren't held twice.
-    if replace(edit files[round], :missing) is :bytes(image) and not @lost.has(round) {
+    if replace(edit files[round], :missing) is :bytes(image, _) and not @lost.has(round) {
       blocks.chunk(round, size).copy_from(disk_file.blocks_in(image))
     }
   }
@@ -115,6 +133,6 @@ pub fn Survey.into_blocks(take self) -> List<u8> {
 fn label_of(files: [DiskFile], round: Round) -> Label? {
   claim every label: Label { (result == label) == is_sound(files, label, round) }
 
-  :bytes(image) = files[round] else return none
+  :bytes(image, _) = files[round] else return none
   disk_file.verify(image, round)
 }

@@ -4,7 +4,7 @@ test "it finds the missing, damaged, misnamed and unreadable disks" {
   var files = files_of(7, "cups")
   expect Survey(files).lost == []
   files[0] = :missing
-  files[2] = :bytes(copy "scribble".bytes)
+  files[2] = :bytes(copy "scribble".bytes, 0o644)
   files[6] = files[3]
   expect Survey(files).lost == [0, 2, 6]
   files[1] = :unreadable
@@ -14,7 +14,7 @@ test "it finds the missing, damaged, misnamed and unreadable disks" {
 test "a name past the end of the set only matters if it's a sound disk" {
   var files = files_of(5, "cups")
   files[5] = files[0]
-  files[100] = :bytes(copy "notes".bytes)
+  files[100] = :bytes(copy "notes".bytes, 0o644)
   expect Survey(files).lost == []
   files[6] = files_of(7, "cups")[6]
   expect Survey(files) fails MixedStores { first: 0, second: 6 }
