@@ -31,3 +31,23 @@ mkdir -m 300 box
 plain "$PROGRAM" fetch club box/copy
 cmp box/copy cups
 test "$(stat -c %a box/copy)" = 600
+
+# Usage: refused FILE
+refused() {
+  before=$(stat -c '%i %u:%g %a' "$1"; cat "$1"; ls -A "$(dirname "$1")")
+  code=0
+  plain "$PROGRAM" fetch club "$1" -f > printed 2> errors || code=$?
+  test "$code" -eq 2
+  test ! -s printed
+  echo "rescue: \"$1\": access is denied" | diff - errors
+  test "$(stat -c '%i %u:%g %a' "$1"; cat "$1"; ls -A "$(dirname "$1")")" = "$before"
+}
+
+# The runtime adds advice of its own to some refusals, which the simulated disk doesn't show.
+mkdir ro theirs
+echo old | tee ro/f > theirs/f
+chmod 555 ro
+chmod 664 theirs/f
+chown 1234:1234 theirs/f
+refused ro/f
+refused theirs/f
