@@ -50,6 +50,6 @@
 - If FILE is a symbolic link, `--force` replaces the file that it leads to, and the link stays. It refuses a link that leads nowhere, a pipe and a device. FILE's other hard links keep the old bytes.
 - A FILE that only appears after `fetch` has begun is refused, even with `--force`.
 - If the drive fails just after FILE is replaced, `fetch` exits with 2, since the new bytes may not survive a power cut.
-- When `fetch` replaces a file, it reports the lost disks afterward, so that a failure to replace it is the only line. If FILE is busy, as when it's mounted by itself, Stet's runtime adds a line of advice.
+- When `fetch` replaces a file, it reports the lost disks afterward, so that a failure to replace it is the only line. Stet's runtime still adds a line of advice if FILE is busy (as when it's mounted by itself), is another user's symbolic link in a folder such as /tmp, or has an access list that can't be read and a group that can't be kept.
 - A refusal comes before any report of lost disks, so it's the only line.
 - Commands on one folder wait for a `store` or a `repair` that's under way there.
