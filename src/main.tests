@@ -140,6 +140,33 @@ test "watch reports a third loss" with scenarios {
   })
 }
 
+test "a long list of lost disks takes two lines in a story, and one in bulk" with scenarios {
+  with_tool(() => {
+    result = run_command("watch 1 2 3 4 5 -p 5")
+    ending = """
+      CRUNCH! You smash disks 1, 2, 3, 4 and 5.
+
+                ┌───────────┐
+        disk 1  │░A-Y░│░C-D░│ B-Z  smashed
+        disk 2  │░B-Y░│░A-C░│ D-Z  smashed
+        disk 3  │░C-Y░│░B-D░│ A-Z  smashed
+        disk 4  │░D-Y░│░A-B░│ C-Z  smashed
+        disk 5  │░A-D░│░B-C░│ Y-Z  smashed
+                └───────────┘
+
+        C-D ░░░░░░░░░░░░░░░░░░░░░░░░░░░░░░░  A-B ░░░░░░░░░░░░░░░░░░░░░░░░░░░░░░░
+        A-C ░░░░░░░░░░░░░░░░░░░░░░░░░░░░░░░  A-D ░░░░░░░░░░░░░░░░░░░░░░░░░░░░░░░
+        B-D ░░░░░░░░░░░░░░░░░░░░░░░░░░░░░░░  B-C ░░░░░░░░░░░░░░░░░░░░░░░░░░░░░░░
+
+      Unrecoverable: disks 1, 2, 3, 4 and 5 are lost,
+      and parity can only make up for two.
+      """
+    expect result.exit_code == 1 and result.stdout.ends_with("\n\n{ending}\n\n")
+    expect run_command("bulk 1 2 3 4 5 -m 1").stdout.lines().last()
+      == "Unrecoverable: disks 1, 2, 3, 4 and 5 are lost, and parity can only make up for two."
+  })
+}
+
 test "only a small league is narrated" with scenarios {
   with_tool(() => {
     expect run_command("watch 1 2 -p {each(9, 13)}")
