@@ -24,7 +24,7 @@
 - In `watch`, the player only picks the disks. `play` also lets them find each step.
 - The first guest is the team that stays put in the circle method, and the second is the last team on the circle.
 - One disk may be smashed by itself. Naming none in `bulk`, or naming one twice, is refused.
-- After a third loss, the story still shows the records that survived, but restores nothing.
+- After a third loss, the story still shows the records that survived, but restores nothing. If its "Unrecoverable" line won't fit 80 columns, a new line starts after "lost,". The other commands keep it on one.
 - `watch` and `play` take the primes 3, 5, 7 and 11, so that they fit 80 columns. Each block there is one record of 32 bytes.
 - `bulk` takes any odd prime below 65,536, where an array already has two billion blocks. It deals the records, a stripe at a time, into one equal block for each data match, and pads the end with zeros.
 - A megabyte is a million bytes. `bulk` needs about as much memory as its disks hold, which with p disks is p / (p − 2) times the padded records. It uses every core, unless STET_CORES sets fewer.

@@ -11,6 +11,8 @@ import ./zigzag { Step }
 
 pub type Line = List<Run>
 
+const max_columns = 80
+
 pub const heading = Style { bold: true }
 pub const good = Style { color: :green, bold: true }
 pub const bad = Style { color: :red }
@@ -32,6 +34,12 @@ pub fn introduction(league: League) -> List<Line> {
     line("parity, which is the XOR of its records. Where it meets the Zebras, it keeps"),
     line("nothing."),
   ]
+}
+
+pub fn unrecoverable(lost: [Round]) -> List<Line> {
+  sentence = wording.unrecoverable(lost)
+  if sentence.char_count() <= max_columns { return [line(sentence, bad)] }
+  wording.unrecoverable_clauses(lost).map(clause => line(clause, bad))
 }
 
 // A row for each disk, with the match that takes no room beside it.

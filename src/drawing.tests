@@ -52,3 +52,8 @@ test "a step mends one stroke of the zigzag" {
         A   D   B    = 1971 Lost Ball Urn  Nell Ivers
     """
 }
+
+test "a line of just 80 columns isn't broken" {
+  expect plain(unrecoverable([8, 9, 10]))
+    == "Unrecoverable: disks 9, 10 and 11 are lost, and parity can only make up for two."
+}

@@ -185,7 +185,7 @@ pub fn tell(mode: Mode, league: League, picked: List<Round>?, pause: Duration) -
   stage.wait()
 
   plan = array.plan() catch e {
-    stage.show([line(wording.unrecoverable(e.lost_disks), drawing.bad)])
+    stage.show(drawing.unrecoverable(e.lost_disks))
     return :unrecoverable
   }
 

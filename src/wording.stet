@@ -15,8 +15,10 @@ pub fn series(items: [Text]) -> Text {
   "{items[..items.size - 1].join(", ")} and {items[items.size - 1]}"
 }
 
-pub fn unrecoverable(lost: [Round]) -> Text {
-  "Unrecoverable: {disks(lost)} are lost, and parity can only make up for two."
+pub fn unrecoverable(lost: [Round]) -> Text { unrecoverable_clauses(lost).join(" ") }
+
+pub fn unrecoverable_clauses(lost: [Round]) -> List<Text> {
+  ["Unrecoverable: {disks(lost)} are lost,", "and parity can only make up for two."]
 }
 
 expect disks([1]) == "disk 2"
