@@ -39,7 +39,7 @@
 - A folder or a pipe with a disk's name is a damaged disk. `repair` won't replace it, and exits with 2. It stops at the first disk that it can't write, so a later one stays lost.
 - `check`, `fetch` and `repair` refuse a FOLDER that can be entered but not listed, with exit code 2.
 - A disk under another disk's name is damaged, and nothing hints that renaming it would help. One sound disk of another store gets the folder refused, even if all the rest agree.
-- `store` refuses at once if FILE's size or modification time has changed. If only something else has, as after a `chmod`, an edit that puts the time back or a rename over FILE, it reads it again, and refuses after three readings.
+- `store` refuses at once if FILE's size or modification time has changed. If only something else has, as after a `chmod` or an edit that puts the time back, it reads it again, and refuses after three readings. A FILE that's renamed, replaced or removed meanwhile is still the one that's stored.
 - Whoever may read a new disk or copy gets what the umask allows, which may include writing. Its owner's access doesn't depend on FILE's, and FOLDER gets the usual mode.
 - A new copy that only the group or only others may read is made private instead, if its folder can't be listed or another program is saving that name.
 - A damaged disk's mode, owner and group aren't kept. But one that can't be read isn't known to be damaged, so it still stops `repair`.

@@ -74,7 +74,14 @@ test "store makes no folder for a bad prime or a missing file" with scenarios {
   })
 }
 
-type Change = edit_in_place | edit_and_grow | empty_out | hidden_edit | chmod | swap_for_other
+type Change =
+  | edit_in_place
+  | edit_and_grow
+  | empty_out
+  | hidden_edit
+  | chmod
+  | swap_for_other
+  | remove
 
 // Changes cups.txt, as another program would.
 fn Change.make(self) {
@@ -93,28 +100,46 @@ fn Change.make(self) {
     }
     :chmod => file_details.chmod("cups.txt", 0o600)
     :swap_for_other => io.rename("other.txt", "cups.txt")
+    :remove => io.remove("cups.txt")
   }
 }
 
-test "store keeps no reading that a change overlapped" with scenarios {
-  // The first three operations are a look at the file, the reading and another look.
-  (change, operation) = (each(Change.all), each(1..=4))
-  with_tool(() => {
-    scenarios.wait(1s)  // An edit within a tick of the last one keeps the file's times.
-    (result, _) = sim.pause_at_file_operation(
-      operation,
-      1m,
-      () => run_command("store cups.txt club"),
-      _ => main_host().run_function(() => change.make() catch _ { panic("no change") }),
-    )
+// What a store comes to if the change is made before this file operation.
+fn store_during(change: Change, operation: Int) -> Text {
+  write_file("cups.txt", cups)
+  write_file("other.txt", "x")
+  scenarios.wait(1s)  // An edit within a tick of the last one keeps the file's times.
+  folder = "club-{operation}"
+  (result, _) = sim.pause_at_file_operation(
+    operation,
+    1m,
+    () => run_command("store cups.txt {folder} -p 3"),
+    _ => main_host().run_function(() => change.make() catch _ { panic("no change") }),
+  )
 
-    if operation is 2 | 3 and change is :edit_in_place | :edit_and_grow | :empty_out {
-      expect result == refusal("\"cups.txt\": it has changed since it was read")
-      expect not main_host().edit_disk(disk => disk.is_folder("club"))
-    } else {
-      expect result.exit_code == 0
-      expect run_command("fetch club").stdout
-        == if operation == 4 { cups } else { read_file("cups.txt") }
+  if result.exit_code == 0 {
+    stored = run_command("fetch {folder}").stdout
+    if stored == cups { return "old" }
+    expect stored == read_file("cups.txt")
+    return "new"
+  }
+
+  expect not main_host().edit_disk(disk => disk.is_folder(folder))
+  if result == refusal("\"cups.txt\": no such file or folder") { return "missing" }
+  expect result == refusal("\"cups.txt\": it has changed since it was read")
+  "refused"
+}
+
+test "store keeps no reading that a change overlapped" with scenarios {
+  change = each(Change.all)
+  with_tool(() => {
+    var outcomes = List.filled_by(12, i => store_during(change, i + 1))
+    outcomes.dedup()
+    expect outcomes.join(" ") == match change {
+      :edit_in_place | :edit_and_grow | :empty_out => "new refused old"
+      :hidden_edit | :swap_for_other => "new old"
+      :chmod => "old"
+      :remove => "missing old"
     }
   })
 }

@@ -4,6 +4,7 @@
 pub type Mode = Int where 0o600 <= it <= 0o666
 
 pub const usual: Mode = 0o666
+pub const owner_only: Mode = 0o600
 
 // Whether the group and others each get no access, unless the source's mode lets them read it.
 pub spec fn keeps_secret(mode: Mode, source: Int) -> Bool {
@@ -17,5 +18,5 @@ pub fn mode_for(sources: [Int]) -> Mode {
 
   group = if sources.all(source => (source & 0o040) != 0) { 0o060 } else { 0 }
   others = if sources.all(source => (source & 0o004) != 0) { 0o006 } else { 0 }
-  0o600 + group + others
+  owner_only + group + others
 }
