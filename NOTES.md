@@ -1,8 +1,5 @@
 # Notes
 
-## Open questions about the spec
-- Should privacy go by more than modes? A file with mode 640 gives disks with mode 640 even if they get another group, and a file with mode 644 in a private folder gives disks that anyone can read. The ticket says "going by modes", so that's how rule 14 is read.
-
 ## Rules that must always hold
 1. Whichever two disks I smash, every byte comes back as it was written.
 2. The rescue doesn't cheat: it uses only what the surviving disks hold, and the blocks that it has already restored.
