@@ -730,12 +730,28 @@ test "repair makes every disk as it was first written" with scenarios {
   })
 }
 
-test "a disk with a forged checksum stops every command" with scenarios {
+test "an empty file is stored, repaired and fetched like any other" with scenarios {
+  with_tool(() => {
+    write_file("empty.txt", "")
+    expect run_command("store empty.txt club -p 3").stdout == "Stored 0 bytes on 3 disks.\n"
+    report = lose(2, :damaged)
+    expect run_command("repair club") == CommandResult { stdout: "{report}Rebuilt disk 2.\n" }
+    stderr = lose(1, :damaged) + lose(3, :damaged)
+    expect run_harmless("fetch club") == CommandResult { stderr }
+  })
+}
+
+test "a disk with a forged checksum stops every command, after its report" with scenarios {
   command = each(readers)
   with_club(() => {
     write_file("club/disk-2", disk_file.seal(Volume(league_of(5), cups).label, 1, noise(22)))
+    expected = refusal("the disks pass their checksums, but don't hold the stored file")
+    expect run_harmless(command) == expected
+
+    remove_file("club/disk-4")
+    report = reported(command, 2, ["Disk 4 is missing."])
     expect run_harmless(command)
-      == refusal("the disks pass their checksums, but don't hold the stored file")
+      == CommandResult { ..report, stderr: report.stderr + expected.stderr }
   })
 }
 
@@ -812,18 +828,19 @@ test "whichever call fails, force harms no disk and says if it didn't finish" wi
 }
 
 test "a full disk is reported, and nothing is left behind" with scenarios {
-  (command, file) = each(
-    ("store cups.txt new", "new/disk-1"),
-    ("fetch club out", "out"),
-    ("fetch club other.txt -f", "other.txt"),
-    ("repair club", "club/disk-2"),
+  report = "Disk 2 is damaged.\n"
+  (command, file, stdout, stderr) = each(
+    ("store cups.txt new", "new/disk-1", "", ""),
+    ("fetch club out", "out", "", report),
+    ("fetch club other.txt -f", "other.txt", "", ""),
+    ("repair club", "club/disk-2", report, ""),
   )
   with_club(() => {
     write_file("club/disk-2", "scribble")
     main_host().edit_disk(disk => { disk.free_bytes = 10 })
-    result = run_harmless(command)
-    expect result.exit_code == 2
-    expect result.stderr.lines().last() == "rescue: \"{file}\": the disk is full"
+    expected = refusal("\"{file}\": the disk is full")
+    expect run_harmless(command)
+      == CommandResult { ..expected, stdout, stderr: stderr + expected.stderr }
   })
 }
 

@@ -62,6 +62,44 @@ test "watch shows the records going and coming back" with scenarios {
   })
 }
 
+test "watch follows one arm of the zigzag, and then the other" with scenarios {
+  with_tool(() => {
+    steps = """
+        Y   A   Z   Y  The Dingoes restore D-Y, on disk 4.
+         ░ ░ ░ · · /   C-D ⊕ B-D ⊕ A-D
+          B   C   D    = parity 3139373720547772…
+
+        Y   A   Z   Y  The Cobras restore A-C, on disk 2.
+         ░ ░ \\ · · /   C-D ⊕ C-Y ⊕ B-C
+          B   C   D    = 1972 Lost Ball Urn  Hal Brandt
+
+        Y   A   Z   Y  The Alpacas restore A-B, on disk 4.
+         ░ / \\ · · /   A-Y ⊕ A-C ⊕ A-D
+          B   C   D    = 1974 Muddy Sock     Fay Tanaka
+
+        Y   A   Z   Y  The Badgers restore B-Y, on disk 2.
+         \\ / \\ · · /   B-D ⊕ A-B ⊕ B-C
+          B   C   D    = parity 31393731205c757e…
+      """
+    expect run_command("watch 4 2 -p 5").stdout.contains("\n\n{steps}\n\nRESCUED!\n")
+  })
+}
+
+test "one disk, picked at the prompt, is rescued without a zigzag" with scenarios {
+  with_tool(() => {
+    result = run_command("watch -p 3", input: "4\n2,2\n\n3\n")
+    rescue = """
+      A team that lacks only one block can restore it, as the XOR of its others.
+
+      The Alpacas restore A-B, on disk 3.
+      A-Y
+      = 1971 Lost Ball Urn  Nell Ivers
+      """
+    expect result.exit_code == 0 and result.stdout.contains("\n\n{rescue}\n\nRESCUED!\n")
+    expect result.stdout.count("\n\nWhich two disks will you smash (1 to 3)? \n\n") == 4
+  })
+}
+
 test "the smallest story, in full" with scenarios {
   with_tool(() => {
     expect run_command("watch 1 3 -p 3").stdout.trim_end() == """
@@ -236,5 +274,71 @@ test "play keeps the score" with scenarios {
     expect muddled.exit_code == 0
     expect muddled.stdout.contains("You found 1 step, with 3 hints and 1 miss.")
     expect muddled.stdout.contains("RESCUED!")
+  })
+}
+
+test "play answers each guess, and shows what's still lost" with scenarios {
+  with_tool(() => {
+    result = run_command("play 1 2 -p 5", input: "c\nq\nYETIS\nd\nd\n\n")
+    question = "Which team can restore a block (or Enter for a hint)? "
+    game = """
+        disk 1  │░A-Y░│░C-D░│
+        disk 2  │░B-Y░│░A-C░│
+
+      {question}
+
+      The Cobras lack both C-D and A-C, and one XOR can't restore two.
+
+      {question}
+
+      Try again: give a team's initial or its name.
+
+      {question}
+
+      The Yetis are guests, and have no parity to work from.
+
+      {question}
+
+      The Dingoes restore C-D, on disk 1.
+      B-D ⊕ D-Y ⊕ A-D
+      = 1971 Lost Ball Urn  Nell Ivers
+
+        disk 1  │░A-Y░│ C-D │
+        disk 2  │░B-Y░│░A-C░│
+
+      {question}
+
+      The Dingoes lack nothing.
+
+      {question}
+
+      The Badgers restore B-Y, on disk 2.
+      B-D ⊕ A-B ⊕ B-C
+      = parity 31393731205c757e…
+
+        disk 1  │░A-Y░│ C-D │
+        disk 2  │ B-Y │░A-C░│
+
+      {question}
+
+      The Cobras restore A-C, on disk 2.
+      C-D ⊕ C-Y ⊕ B-C
+      = 1972 Lost Ball Urn  Hal Brandt
+
+        disk 1  │░A-Y░│ C-D │
+
+      The Alpacas restore A-Y, on disk 1.
+      A-C ⊕ A-B ⊕ A-D
+      = parity 31393733204e6d79…
+
+      These two rounds form one cycle through every team.
+
+        Y   C   Z   Y  Strokes down are matches on disk 1,
+         \\ / \\ · · /   and strokes up are on disk 2.
+          A   D   B    ░ is a lost block, and · never held one.
+
+      You found 1 step, with 3 hints and 3 misses.
+      """
+    expect result.exit_code == 0 and result.stdout.contains("\n\n{game}\n\nRESCUED!\n")
   })
 }
