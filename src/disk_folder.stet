@@ -10,7 +10,9 @@ import ./survey { DiskFile, Survey }
 import ./volume { Volume }
 import ./wording
 
-pub fn disk_name(round: Round) -> Text { "disk-{wording.disk_number(round)}" }
+fn disk_name(round: Round) -> Text { "disk-{wording.disk_number(round)}" }
+
+pub fn disk_path(folder: Path, round: Round) -> Path { "{folder}/{disk_name(round)}" }
 
 // The disk that a path's last name could stand for, even on a drive that ignores case.
 pub fn round_named(path: Path) -> Round? {

@@ -1,5 +1,6 @@
 // The commands that keep a user's own file on disks that are real files.
 import io
+import ./destination
 import ./disk_folder
 import ./disks { Unrecoverable }
 import ./league { League, Round }
@@ -15,20 +16,6 @@ pub table Ending | exit_code: u8 {
   done           | 0
   unrecoverable  | 1
   rescuable      | 3
-}
-
-pub data NameOfDisk { round: Round }
-
-pub NameOfDisk is Shown {
-  fn text(self) -> LogLine {
-    "that file would take the place of disk {wording.disk_number(@round)}"
-  }
-}
-
-pub data NeedsForce { cause: io.Error }
-
-pub NeedsForce is Shown {
-  fn text(self) -> LogLine { "{@cause} (--force replaces a file)" }
 }
 
 pub fn store(file: Path, path: Path, league: League) -> Ending {
@@ -82,14 +69,14 @@ pub fn check(path: Path) -> Ending {
 }
 
 // Nothing is written until all of the file is back, and has been checked.
-pub fn fetch(path: Path, target: Path?, is_forced: Bool) -> Ending {
+pub fn fetch(path: Path, file: Path?, is_forced: Bool) -> Ending {
   // It gives out nothing but the rescued bytes, and only replaces a file if it's forced to.
   claim never uses files except [files.read, io.Folder.lock, new_file.save, old_file.replace]
   claim before new_file.save(_, given, _) { rescue.contents_of returned given }
   claim before io.write_stdout(given) { rescue.contents_of returned given }
   claim before old_file.replace(_, given, _) { is_forced and rescue.contents_of returned given }
   claim if succeeds and result != :done { old_file.replace never called }
-  claim before old_file.replace(file, _, _) { refuse_disk(file, path) returned _ }
+  claim before old_file.replace(real, _, _) { destination.disk_at(real, path) returned none }
   claim before new_file.save(_, _, mode) {
     last disk_folder.read(_) returned seen and seen.keeps_secret(mode)
   }
@@ -99,26 +86,21 @@ pub fn fetch(path: Path, target: Path?, is_forced: Bool) -> Ending {
     every disk_folder.read(_) returned seen { (result == :done) == (seen.lost.size <= 2) }
   }
 
-  var replaced: Path? = none
-  if target is some(file) and io.exists(file) {
-    if not is_forced { fail NeedsForce { cause: io.error(file, :exists) } }
-    replaced = old_file.find(file)
-  }
-
+  target = destination.choose(file, is_forced)
   found = inspect(path, may_skip_unreadable: true) catch survey.NoSoundDisk(_) {
     return none_sound(:error)
   }
 
-  if target is some(file) and replaced is some(real) {
-    refuse_disk(file, path, found)  // A link may have a disk's name, or lead to one.
-    refuse_disk(real, path, found)
-    return rescue_over(real, found)
-  }
-
-  if target is some(file) { refuse_disk_name(file, path, found) }
+  target.refuse_disks(path, found)
+  if target is :old_file(_, real) { return rescue_over(real, found) }
   mode = found.new_mode()
   contents = report_and_rescue(found, :error) else return :unrecoverable
-  if target is some(file) { new_file.save(file, contents, mode) } else { io.write_stdout(contents) }
+  if target is :new_file(new) {
+    new_file.save(new, contents, mode)
+  } else {
+    io.write_stdout(contents)
+  }
+
   :done
 }
 
@@ -129,32 +111,6 @@ fn rescue_over(file: Path, take found: Survey) -> Ending {
   old_file.replace(file, contents, mode)
   Stream.error.print_all(report)
   :done
-}
-
-// Even by force, `fetch` replaces none of the folder's disks, and no sound disk anywhere else.
-fn refuse_disk(file: Path, path: Path, found: Survey) {
-  round = disk_folder.round_named(file) else return
-  is_in_set = round < found.label.league.round_count()
-    and io.stat_no_follow("{path}/{disk_folder.disk_name(round)}") is some(disk)
-    and io.stat_no_follow(file) is some(named)
-    and named.is_same_file(disk)
-  if is_in_set or disk_folder.is_sound(file, round) { fail NameOfDisk { round } }
-}
-
-// A file in a missing disk's place would be a damaged disk, which the next repair would replace.
-fn refuse_disk_name(file: Path, path: Path, found: Survey) {
-  for round in found.lost {
-    place: Path = "{path}/{disk_folder.disk_name(round)}"
-    is_in_place = match found.files[round] {
-      :missing => io.is_within(file, place)
-      // It may really be missing. But the file's name was looked up, so one that can't be is
-      // another.
-      :unreadable => io.is_within(file, place) catch _ { false }
-      :not_file | :bytes(_, _) => false
-    }
-
-    if is_in_place { fail NameOfDisk { round } }
-  }
 }
 
 // The lost disks are made from the rescued file, by the same code that first made them.

@@ -2,6 +2,7 @@ import cli
 import io
 import ./bulk
 import ./choice
+import ./destination
 import ./disk_file
 import ./disks { DiskArray }
 import ./keeping
@@ -133,8 +134,8 @@ fn main() -> u8 {
       survey.MixedStores(reason) => io.report(2, "rescue: {reason}")
       rescue.WrongDigest(reason) => io.report(2, "rescue: {reason}")
       rescue.Outnumbered(reason) => io.report(2, "rescue: {reason}")
-      keeping.NameOfDisk(reason) => io.report(2, "rescue: {reason}")
-      keeping.NeedsForce(reason) => io.report(2, "rescue: {reason}")
+      destination.NameOfDisk(reason) => io.report(2, "rescue: {reason}")
+      destination.NeedsForce(reason) => io.report(2, "rescue: {reason}")
       io.Error(reason) => io.report(2, "rescue: {reason}")
     }
   }

@@ -5,18 +5,6 @@ import io
 import unix { Metadata }
 import ./privacy { Mode }
 
-// Returns the path of the regular file that the user means, since a link to it should stay a link.
-// Nothing else can be replaced all at once.
-pub fn find(file: Path) -> Path {
-  real = file_details.resolve_link(file)
-  stat = io.stat_no_follow(real) else fail io.error(real, :missing)
-  match stat.kind {
-    :file => real
-    :folder => fail io.error(file, :is_folder)
-    else => fail io.error(file, :not_file)
-  }
-}
-
 // The contents are written under another name, with the file's permissions, and then renamed over
 // it. Unlike `io.save`, this replaces a read-only file too. The mode is only used if the file has
 // gone by now.
