@@ -1,8 +1,8 @@
 // The commands that keep a user's own file on disks that are real files.
 import io
+import ./attempt { Attempt, Stream }
 import ./destination
 import ./disk_folder
-import ./disks { Unrecoverable }
 import ./league { League, Round }
 import ./new_file
 import ./old_file
@@ -62,7 +62,7 @@ pub fn check(path: Path) -> Ending {
 
   found = inspect(path) catch survey.NoSoundDisk(_) { return none_sound(:output) }
   (league, lost) = (found.label.league, found.lost)
-  _ = report_and_rescue(found, :output) else return :unrecoverable
+  _ = Attempt(found).report(:output) else return :unrecoverable
   if lost.is_empty() { return all_sound(league) }
   Console.print("The file can be rescued.")
   :rescuable
@@ -92,24 +92,19 @@ pub fn fetch(path: Path, file: Path?, is_forced: Bool) -> Ending {
   }
 
   target.refuse_disks(path, found)
-  if target is :old_file(_, real) { return rescue_over(real, found) }
   mode = found.new_mode()
-  contents = report_and_rescue(found, :error) else return :unrecoverable
-  if target is :new_file(new) {
-    new_file.save(new, contents, mode)
-  } else {
-    io.write_stdout(contents)
+  attempt = Attempt(found)
+  if target is :old_file(_, real) and attempt.verdict is :rescued(contents) {
+    old_file.replace(real, contents, mode)
   }
 
-  :done
-}
+  contents = attempt.report(:error) else return :unrecoverable
+  match target {
+    :standard_output => io.write_stdout(contents)
+    :new_file(new) => new_file.save(new, contents, mode)
+    :old_file(_, _) => {}  // It was replaced before the report.
+  }
 
-// The report waits for the file, so that a failure to replace it is the only line.
-fn rescue_over(file: Path, take found: Survey) -> Ending {
-  (report, mode) = (losses(found), found.new_mode())
-  contents = rescue_or_report(found, report, :error) else return :unrecoverable
-  old_file.replace(file, contents, mode)
-  Stream.error.print_all(report)
   :done
 }
 
@@ -141,7 +136,7 @@ pub fn repair(path: Path) -> Ending {
   _lock = disk_folder.lock(folder)
   found = disk_folder.read(folder) catch survey.NoSoundDisk(_) { return none_sound(:output) }
   (league, lost, mode) = (found.label.league, found.lost, found.new_mode())
-  contents = report_and_rescue(found, :output) else return :unrecoverable
+  contents = Attempt(found).report(:output) else return :unrecoverable
   if lost.is_empty() {
     folder.sync()  // An earlier run may have been stopped just before it did this.
     return all_sound(league)
@@ -158,51 +153,6 @@ fn inspect(path: Path, may_skip_unreadable: Bool = false) -> Survey {
   disk_folder.read(folder, may_skip_unreadable)
 }
 
-// A line for each lost disk.
-fn losses(found: Survey) -> List<Text> {
-  found.lost.map(round => {
-    state = match found.files[round] {
-      :missing => "is missing"
-      :unreadable => "can't be read"
-      :not_file | :bytes(_, _) => "is damaged"
-    }
-
-    "Disk {wording.disk_number(round)} {state}."
-  })
-}
-
-// Reports the lost disks, and returns the stored file unless there are too many.
-fn report_and_rescue(take found: Survey, stream: Stream) -> List<u8>? {
-  claim if succeeds { (result is none) == ((old found).lost.size > 2) }
-  claim if stream == :error { Console.print never called }
-
-  report = losses(found)
-  contents = try rescue_or_report(found, report, stream)
-  stream.print_all(report)
-  contents
-}
-
-// Only prints the report if the file can't be had. Disks that may be another store's get none.
-fn rescue_or_report(take found: Survey, report: [Text], stream: Stream) -> List<u8>? {
-  claim if succeeds { (result is none) == ((old found).lost.size > 2) }
-  claim if stream == :error { Console.print never called }
-
-  rescue.contents_of(found) catch e {
-    match e {
-      Unrecoverable(reason) => {
-        stream.print_all(report)
-        stream.print(wording.unrecoverable(reason.lost_disks))
-        return none
-      }
-      rescue.WrongDigest(reason) => {
-        stream.print_all(report)
-        fail reason
-      }
-      rescue.Outnumbered(reason) => fail reason
-    }
-  }
-}
-
 fn none_sound(stream: Stream) -> Ending {
   stream.print("Unrecoverable: no sound disk was found.")
   :unrecoverable
@@ -211,20 +161,4 @@ fn none_sound(stream: Stream) -> Ending {
 fn all_sound(league: League) -> Ending {
   Console.print("All {league.round_count()} disks are sound.")
   :done
-}
-
-// Where a command's reports go.
-type Stream = output | error
-
-fn Stream.print(self, line: Str) {
-  match self {
-    :output => Console.print(line)
-    :error => io.print_error(line)
-  }
-}
-
-fn Stream.print_all(self, lines: [Text]) {
-  claim if self == :error { Console.print never called }
-
-  for line in lines { @print(line) }
 }
