@@ -1,49 +1,18 @@
 import file_details
 import sim
-import system
 import server/scenarios {
   CommandResult, check_all_or_nothing, check_concurrent, main_host, read_file, read_file_bytes,
   remove_file, run_command, start_command, write_file,
 }
 import ./helpers { league_of, noise }
-import ./main
-import ./disk_file
-
-const cups = "1971 Lost Ball Urn  Nell Ivers\n1974 Muddy Sock     Fay Tanaka\nend"
-
-fn with_tool(scene: fn()) {
-  scenarios.run(main.main, autostart: false, files: [("cups.txt", cups), ("other.txt", "x")], scene)
-}
-
-// Starts with the cups stored on five disks in club.
-fn with_club(scene: fn()) {
-  with_tool(() => {
-    expect run_command("store cups.txt club -p 5")
-      == CommandResult { stdout: "Stored 65 bytes on 5 disks.\n" }
-    scene()
-  })
-}
-
-fn copy_file(from: Str, to: Str) {
-  write_file(to, read_file_bytes(from) else panic("no such file"))
-}
-
-fn all_files() -> Map<Text, List<u8>> { main_host().edit_disk(disk => copy disk.files) }
-
-// Runs a command that has to leave every file as it was.
-fn run_harmless(command: Str) -> CommandResult {
-  before = all_files()
-  result = run_command(command)
-  expect all_files() == before
-  result
-}
-
-fn refusal(message: Str) -> CommandResult {
-  CommandResult { exit_code: 2, stderr: "rescue: {message}\n" }
+import ./scenes {
+  Loss, all_files, bad_command_line, copy_file, cups, denied, disk_path, error_after,
+  fail_call_after, forge, is_folder, lose, make_link, mode_of, place_of_disk, readers, refusal,
+  reported, run_harmless, set_mode, unrecoverable, with_club, with_files,
 }
 
 test "store writes the disks, and nothing else" with scenarios {
-  with_tool(() => {
+  with_files(() => {
     write_file("noise", noise(1234))
     var expected = all_files()
     volume = Volume(league_of(7), noise(1234))
@@ -56,21 +25,21 @@ test "store writes the disks, and nothing else" with scenarios {
 }
 
 test "store refuses a folder that has anything in it" with scenarios {
-  with_tool(() => {
+  with_files(() => {
     write_file("club/{each("disk-1", "notes.txt", ".hidden")}", "mine")
     expect run_harmless("store cups.txt club") == refusal("\"club\": the folder isn't empty")
   })
 }
 
 test "store makes no folder for a bad prime or a missing file" with scenarios {
-  with_tool(() => {
+  with_files(() => {
     for prime in [-3, 0, 1, 2, 9, 103] {
       expect run_harmless("store cups.txt club -p {prime}")
-        == refusal("--prime must be an odd prime up to 101 (see --help)")
+        == bad_command_line("--prime must be an odd prime up to 101")
     }
 
     expect run_harmless("store gone club") == refusal("\"gone\": no such file or folder")
-    expect not main_host().edit_disk(disk => disk.is_folder("club"))
+    expect not is_folder("club")
   })
 }
 
@@ -124,7 +93,7 @@ fn store_during(change: Change, operation: Int) -> Text {
     return "new"
   }
 
-  expect not main_host().edit_disk(disk => disk.is_folder(folder))
+  expect not is_folder(folder)
   if result == refusal("\"cups.txt\": no such file or folder") { return "missing" }
   expect result == refusal("\"cups.txt\": it has changed since it was read")
   "refused"
@@ -132,7 +101,7 @@ fn store_during(change: Change, operation: Int) -> Text {
 
 test "store keeps no reading that a change overlapped" with scenarios {
   change = each(Change.all)
-  with_tool(() => {
+  with_files(() => {
     var outcomes = List.filled_by(12, i => store_during(change, i + 1))
     outcomes.dedup()
     expect outcomes.join(" ") == match change {
@@ -144,62 +113,33 @@ test "store keeps no reading that a change overlapped" with scenarios {
   })
 }
 
-const readers = [
-  "check club",
-  "fetch club",
-  "fetch club out",
-  "fetch club other.txt -f",
-  "repair club",
-]
-
-// What a command gives if it reports these lines.
-fn reported(command: Str, exit_code: Int, lines: [Str]) -> CommandResult {
-  text = "{lines.join("\n")}\n"
-  if command.starts_with("fetch") {
-    CommandResult { exit_code, stderr: text }
-  } else {
-    CommandResult { exit_code, stdout: text }
-  }
-}
-
 test "check reports the lost disks in order, and ignores other names" with scenarios {
   with_club(() => {
     for name in ["disk-0", "disk-02", "disk-6", "disk-7/x", "disk-102", "Disk-1", "notes"] {
-      copy_file("club/disk-2", "club/{name}")
+      copy_file(disk_path(2), "club/{name}")
     }
 
     expect run_harmless("check club") == CommandResult { stdout: "All 5 disks are sound.\n" }
-    copy_file("club/disk-2", "club/disk-5")
-    remove_file("club/disk-2")
-    expect run_harmless("check club") == reported("check", 3, [
-      "Disk 2 is missing.",
-      "Disk 5 is damaged.",
-      "The file can be rescued.",
-    ])
+    copy_file(disk_path(2), disk_path(5))
+    report = lose(2, :deleted) + "Disk 5 is damaged.\nThe file can be rescued.\n"
+    expect run_harmless("check club") == reported("check", 3, report)
   })
 }
 
 test "a third loss is unrecoverable" with scenarios {
   command = each(readers)
   with_club(() => {
-    remove_file("club/disk-1")
-    write_file("club/disk-4", "")
-    remove_file("club/disk-5")
-    expect run_harmless(command) == reported(command, 1, [
-      "Disk 1 is missing.",
-      "Disk 4 is damaged.",
-      "Disk 5 is missing.",
-      "Unrecoverable: disks 1, 4 and 5 are lost, and parity can only make up for two.",
-    ])
+    report = lose(1, :deleted) + lose(4, :emptied) + lose(5, :deleted)
+    expect run_harmless(command) == reported(command, 1, report + unrecoverable("1, 4 and 5"))
   })
 }
 
 test "with no sound disk, there's only one line" with scenarios {
   command = each(readers)
-  with_tool(() => {
+  with_files(() => {
     write_file("club/{each("disk-1", "notes")}", "never stored\n")
     expect run_harmless(command)
-      == reported(command, 1, ["Unrecoverable: no sound disk was found."])
+      == reported(command, 1, "Unrecoverable: no sound disk was found.\n")
   })
 }
 
@@ -208,8 +148,8 @@ test "disks from different stores are refused" with scenarios {
   (other, number) = each(("other.txt away -p 5", 4), ("cups.txt away", 4), ("cups.txt away", 7))
   with_club(() => {
     expect run_command("store {other}").exit_code == 0
-    copy_file("away/disk-{number}", "club/disk-{number}")
-    remove_file("club/disk-1")
+    copy_file("away/disk-{number}", disk_path(number))
+    lose(1, :deleted)
     expect run_harmless(command) == refusal("disks 2 and {number} come from different stores")
   })
 }
@@ -222,37 +162,13 @@ test "a missing folder stops the command" with scenarios {
   })
 }
 
-fn make_unreadable(number: Int) {
-  main_host().edit_disk(disk => disk.denied.push("club/disk-{number}"))
-}
-
 test "a disk that can't be read stops check and repair" with scenarios {
   (command, number) = (each("check club", "repair club"), each(3, 9))
   with_club(() => {
-    remove_file("club/disk-1")
-    make_unreadable(number)
-    expect run_harmless(command) == refusal("\"club/disk-{number}\": access is denied")
+    lose(1, :deleted)
+    lose(number, :unreadable)
+    expect run_harmless(command) == denied(disk_path(number))
   })
-}
-
-type Loss = deleted | damaged | unreadable
-
-// Returns the line that should report it.
-fn lose(number: Int, loss: Loss) -> Text {
-  match loss {
-    :deleted => {
-      remove_file("club/disk-{number}")
-      "Disk {number} is missing.\n"
-    }
-    :damaged => {
-      write_file("club/disk-{number}", "scribble")
-      "Disk {number} is damaged.\n"
-    }
-    :unreadable => {
-      make_unreadable(number)
-      "Disk {number} can't be read.\n"
-    }
-  }
 }
 
 test "fetch does without any two disks, however they're lost" with scenarios {
@@ -274,13 +190,13 @@ test "fetch stops with one line if the disks that it can read aren't enough" wit
   command = each("fetch club", "fetch club out", "fetch club other.txt -f")
   (last, loss) = (each(4, 5), each(Loss.all))
   with_club(() => {
-    make_unreadable(2)
-    for number in 3..=last { _ = lose(number, loss) }
-    expected = refusal("\"club/disk-2\": access is denied")
+    lose(2, :unreadable)
+    for number in 3..=last { lose(number, loss) }
+    expected = denied(disk_path(2))
     expect run_harmless(command) == expected
 
     // Now there's no sound disk at all.
-    for number in [1, 5] { write_file("club/disk-{number}", "") }
+    for number in [1, 5] { lose(number, :emptied) }
     expect run_harmless(command) == expected
   })
 }
@@ -288,7 +204,7 @@ test "fetch stops with one line if the disks that it can read aren't enough" wit
 test "fetch passes over an unreadable name past the end of the set" with scenarios {
   with_club(() => {
     stderr = lose(1, :deleted) + lose(5, :unreadable)
-    make_unreadable(6)
+    lose(6, :unreadable)
     expect run_harmless("fetch club") == CommandResult { stdout: cups, stderr }
   })
 }
@@ -302,23 +218,23 @@ fn doubt(number: Int) -> CommandResult {
 
 test "one stray disk doesn't stand for a larger set" with scenarios {
   (command, loss) = (each(readers), each(Loss.damaged, Loss.unreadable))
-  with_tool(() => {
+  with_files(() => {
     expect run_command("store cups.txt club").exit_code == 0
     write_file("rota", "the tea rota\n")
     expect run_command("store rota away -p 3").exit_code == 0
-    copy_file("away/disk-1", "club/disk-1")
-    for number in 2..=7 { _ = lose(number, loss) }
+    copy_file("away/disk-1", disk_path(1))
+    for number in 2..=7 { lose(number, loss) }
     expect run_harmless(command)
       == if loss == :damaged or command.starts_with("fetch") {
         doubt(4)
       } else {
-        refusal("\"club/disk-2\": access is denied")
+        denied(disk_path(2))
       }
   })
 }
 
 test "it takes more extra disks than sound ones to refuse a rescue" with scenarios {
-  with_tool(() => {
+  with_files(() => {
     write_file("other.txt", "the tea rota\n")
     expect run_command("store other.txt club -p 3").stdout == "Stored 13 bytes on 3 disks.\n"
     for number in 2..=4 { write_file("club/disk-{number}", "scribble\n") }
@@ -336,12 +252,11 @@ test "it takes more extra disks than sound ones to refuse a rescue" with scenari
 
     expect run_command("store cups.txt after -p 5").stdout == "Stored 31 bytes on 5 disks.\n"
     for number in [1, 2, 3, 6, 7, 101] { write_file("after/disk-{number}", "scribble\n") }
-    expect run_harmless("check after") == reported("check", 1, [
-      "Disk 1 is damaged.",
-      "Disk 2 is damaged.",
-      "Disk 3 is damaged.",
-      "Unrecoverable: disks 1, 2 and 3 are lost, and parity can only make up for two.",
-    ])
+    expect run_harmless("check after") == reported(
+      "check",
+      1,
+      "Disk 1 is damaged.\nDisk 2 is damaged.\nDisk 3 is damaged.\n" + unrecoverable("1, 2 and 3"),
+    )
   })
 }
 
@@ -349,9 +264,9 @@ test "extra disks are weighed against the sound ones, and other refusals come fi
     with scenarios {
   (lost, extra) = (each(0..=2), each(0..=6))
   with_club(() => {
-    for number in 1..=lost { _ = lose(number, :deleted) }
+    for number in 1..=lost { lose(number, :deleted) }
     for i in 0..extra {
-      _ = lose(101 - 7 * i, if i % 2 == 0 { :damaged } else { :unreadable })
+      lose(101 - 7 * i, if i % 2 == 0 { :damaged } else { :unreadable })
     }
 
     result = run_harmless("fetch club")
@@ -361,9 +276,8 @@ test "extra disks are weighed against the sound ones, and other refusals come fi
       expect result.exit_code == 0 and result.stdout == cups
     }
 
-    expect run_harmless("fetch club club/disk-3 -f")
-      == refusal("that file would take the place of disk 3")
-    write_file("club/disk-3", disk_file.seal(Volume(league_of(5), cups).label, 2, noise(22)))
+    expect run_harmless("fetch club club/disk-3 -f") == place_of_disk(3)
+    forge(3)
     expect run_harmless("fetch club").stderr.ends_with("but don't hold the stored file\n")
   })
 }
@@ -372,7 +286,7 @@ test "fetch gets past a drive that fails at any one call on a disk" with scenari
   with_club(() => {
     var reports = Set<Text>()
     for passing in 0..150 {
-      main_host().edit_disk(disk => { disk.failing_calls = [passing] })
+      fail_call_after(passing)
       result = run_harmless("fetch club")
       if result.exit_code == 0 {
         expect result.stdout == cups
@@ -388,9 +302,9 @@ test "fetch gets past a drive that fails at any one call on a disk" with scenari
 
 test "a drive that fails once can't make fetch take a missing disk's place" with scenarios {
   with_club(() => {
-    remove_file("club/disk-2")
+    lose(2, :deleted)
     for passing in 0..40 {
-      main_host().edit_disk(disk => { disk.failing_calls = [passing] })
+      fail_call_after(passing)
       expect run_harmless("fetch club club/disk-2").exit_code == 2
     }
   })
@@ -398,12 +312,10 @@ test "a drive that fails once can't make fetch take a missing disk's place" with
 
 test "fetch gives any bytes back, and reports to standard error" with scenarios {
   contents = noise(each(0, 1, 5000))
-  with_tool(() => {
+  with_files(() => {
     write_file("noise", contents)
     expect run_command("store noise club").exit_code == 0
-    remove_file("club/disk-2")
-    write_file("club/disk-7", "scribble")
-    expected = reported("fetch", 0, ["Disk 2 is missing.", "Disk 7 is damaged."])
+    expected = reported("fetch", 0, lose(2, :deleted) + lose(7, :damaged))
 
     var files = all_files()
     files["out"] = contents
@@ -417,15 +329,14 @@ test "fetch gives any bytes back, and reports to standard error" with scenarios 
 
 test "fetch refuses a file that exists, or a missing disk's name" with scenarios {
   with_club(() => {
-    remove_file("club/disk-2")
+    lose(2, :deleted)
     for file in ["other.txt", "club", "club/disk-1"] {
       expect run_harmless("fetch club {file}")
         == refusal("\"{file}\": it already exists (--force replaces a file)")
     }
 
     for file in ["club/disk-2", "./club/../club/disk-2"] {
-      expect run_harmless("fetch club {file}")
-        == refusal("that file would take the place of disk 2")
+      expect run_harmless("fetch club {file}") == place_of_disk(2)
     }
 
     for file in ["disk-2", "club/disk-22", "club/cups.txt"] {
@@ -435,26 +346,12 @@ test "fetch refuses a file that exists, or a missing disk's name" with scenarios
   })
 }
 
-fn make_link(target: Path, at: Path) {
-  main_host().run_function(() => file_details.make_symlink(target, at) catch _ { panic("no link") })
-}
-
-fn mode_of(file: Path) -> Int? {
-  main_host().run_function(() => (file_details.metadata(file, false) catch _ { none })?.mode)
-}
-
-fn set_mode(file: Path, mode: Int) {
-  main_host().run_function(() => file_details.chmod(file, mode) catch _ { panic("no mode") })
-}
-
-fn disk_path(number: Int) -> Path { "club/disk-{number}" }
-
 test "a private file has private disks and copies" with scenarios {
-  with_tool(() => {
+  with_files(() => {
     set_mode("cups.txt", 0o600)
     expect run_command("store cups.txt club -p 3").exit_code == 0
     expect run_command("fetch club out").exit_code == 0
-    remove_file("club/disk-2")
+    lose(2, :deleted)
     expect run_command("repair club").exit_code == 0
     for number in 1..=3 { expect mode_of(disk_path(number)) == 0o600 }
     expect mode_of("out") == 0o600
@@ -480,7 +377,7 @@ fn set_umask(umask: Int) {
 
 test "new disks are only open to those who can read the file" (drawn: Mode) with scenarios {
   (mode, umask) = (drawn | 0o400, each(0, 0o022, 0o077))
-  with_tool(() => {
+  with_files(() => {
     set_umask(umask)
     set_mode("cups.txt", mode)
     make_link("cups.txt", "link")
@@ -500,9 +397,9 @@ test "rebuilt disks and new copies are only open to those who can read every sou
   with_club(() => {
     set_umask(umask)
     for i, mode in modes { set_mode(disk_path(2 * i + 1), mode) }
-    remove_file("club/disk-2")
+    lose(2, :deleted)
     for (number, mode) in [(4, damaged), (6, extra)] {
-      write_file("club/disk-{number}", "scribble")
+      lose(number, :damaged)
       set_mode(disk_path(number), mode | 0o400)
     }
 
@@ -510,23 +407,23 @@ test "rebuilt disks and new copies are only open to those who can read every sou
     expect run_command("repair club").exit_code == 0
     expected = expected_mode(modes, umask)
     expect mode_of("out") == expected
-    expect mode_of("club/disk-2") == expected and mode_of("club/disk-4") == expected
+    expect mode_of(disk_path(2)) == expected and mode_of(disk_path(4)) == expected
   })
 }
 
 test "a device's disks have the usual mode" with scenarios {
-  with_tool(() => {
+  with_files(() => {
     write_file("/dev/tape", cups)
     set_mode("/dev/tape", 0o600)
     expect run_command("store /dev/tape club").exit_code == 0
-    expect mode_of("club/disk-1") == 0o644
+    expect mode_of(disk_path(1)) == 0o644
   })
 }
 
 // Every file that anyone but its owner may use, even a hidden one, unless it's only a scribble.
 fn exposed_files() -> List<Text> {
   all_files().filter_map((name, contents) => {
-    mode = try mode_of(system.any_path(name))
+    mode = try mode_of(name)
     if (mode & 0o077) == 0 or contents == "scribble".bytes { return none }
     copy name
   })
@@ -535,7 +432,7 @@ fn exposed_files() -> List<Text> {
 test "a private file is never exposed, even while it's being written" with scenarios {
   command =
     each("store cups.txt new -p 3", "fetch club out", "fetch club cups.txt -f", "repair club")
-  with_tool(() => {
+  with_files(() => {
     remove_file("other.txt")
     set_mode("cups.txt", 0o600)
     expect run_command("store cups.txt club -p 3").exit_code == 0
@@ -545,8 +442,8 @@ test "a private file is never exposed, even while it's being written" with scena
         if name == "out" or name.starts_with("new/") { remove_file(name) }
       }
 
-      write_file("club/disk-2", "scribble")
-      set_mode("club/disk-2", 0o666)
+      lose(2, :damaged)
+      set_mode(disk_path(2), 0o666)
       (result, exposed) =
         sim.pause_at_file_operation(operation, 1m, () => run_command(command), _ => exposed_files())
       expect result.exit_code == 0 and exposed_files() == []
@@ -558,7 +455,7 @@ test "a private file is never exposed, even while it's being written" with scena
 
 test "a copy is private even if the file that force was to replace has gone" with scenarios {
   with_club(() => {
-    set_mode("club/disk-1", 0o600)
+    set_mode(disk_path(1), 0o600)
     (result, _) = sim.pause_at_file_operation(
       50,
       1m,
@@ -572,7 +469,7 @@ test "a copy is private even if the file that force was to replace has gone" wit
 
 test "force replaces a file of any size, and keeps its permissions" with scenarios {
   (contents, mode) = (noise(each(0, 1, 5000)), each(0o600, 0o755, 0o666, 0o444, 0o200))
-  with_tool(() => {
+  with_files(() => {
     write_file("noise", contents)
     expect run_command("store noise club").exit_code == 0
     set_mode("cups.txt", mode)
@@ -618,10 +515,10 @@ test "force replaces the file that a link leads to" with scenarios {
 
 test "a file that can't be replaced is refused in one line" with scenarios {
   with_club(() => {
-    remove_file("club/disk-2")
+    lose(2, :deleted)
     write_file("locked/out", "mine")
     set_mode("locked", 0o555)
-    make_link("club/disk-2", "dangling")
+    make_link(disk_path(2), "dangling")
     for (file, message) in [
       ("club", "\"club\": it's a folder"),
       ("locked/out", "\"locked/out\": access is denied"),
@@ -636,26 +533,24 @@ test "a file that can't be replaced is refused in one line" with scenarios {
 test "force never replaces one of the folder's disks" with scenarios {
   state = each("sound", "damaged", "link")
   with_club(() => {
-    if state == "damaged" { write_file("club/disk-2", "scribble") }
+    if state == "damaged" { lose(2, :damaged) }
     if state == "link" {
-      remove_file("club/disk-2")
-      make_link("notes", "club/disk-2")
+      lose(2, :deleted)
+      make_link("notes", disk_path(2))
       write_file("club/notes", "mine")
     } else {
-      make_link("club/disk-2", "link")
-      expect run_harmless("fetch club link -f")
-        == refusal("that file would take the place of disk 2")
+      make_link(disk_path(2), "link")
+      expect run_harmless("fetch club link -f") == place_of_disk(2)
     }
 
     make_link("club", "alias")
     main_host().edit_disk(disk => { disk.ignores_case = true })
     for file in ["club/disk-2", "./club/../club/disk-2", "alias/disk-2", "club/DISK-2"] {
-      expect run_harmless("fetch club {file} -f")
-        == refusal("that file would take the place of disk 2")
+      expect run_harmless("fetch club {file} -f") == place_of_disk(2)
     }
 
-    make_unreadable(2)
-    expect run_harmless("fetch club club/disk-2 -f") == refusal("\"club/disk-2\": access is denied")
+    lose(2, :unreadable)
+    expect run_harmless("fetch club club/disk-2 -f") == denied(disk_path(2))
   })
 }
 
@@ -664,8 +559,7 @@ test "force spares another folder's sound disk, but not a file that only has a d
   with_club(() => {
     expect run_command("store other.txt away").exit_code == 0
     for number in [1, 7] {
-      expect run_harmless("fetch club away/disk-{number} -f")
-        == refusal("that file would take the place of disk {number}")
+      expect run_harmless("fetch club away/disk-{number} -f") == place_of_disk(number)
     }
 
     for file in ["disk-2", "club/disk-6", "club/disk-102"] {
@@ -678,7 +572,7 @@ test "force spares another folder's sound disk, but not a file that only has a d
 
 test "a spoiled copy is replaced, but not once the file is unrecoverable" with scenarios {
   trophies = "1968 Wooden Spoon   Ada Okafor\n1983 Rainy Day Cup  Tom Lindqvist\n"
-  with_tool(() => {
+  with_files(() => {
     write_file("cups.txt", trophies)
     expect run_command("store cups.txt club -p 5").stdout == "Stored 65 bytes on 5 disks.\n"
     write_file(
@@ -690,7 +584,7 @@ test "a spoiled copy is replaced, but not once the file is unrecoverable" with s
 
     write_file("club/disk-2", "scribble\n")
     expect run_command("fetch club cups.txt --force")
-      == reported("fetch", 0, ["Disk 2 is damaged."])
+      == reported("fetch", 0, "Disk 2 is damaged.\n")
     expect run_command("store cups.txt again -p 3").stdout == "Stored 65 bytes on 3 disks.\n"
     expect run_harmless("fetch again -f") == CommandResult { stdout: trophies }
 
@@ -699,13 +593,12 @@ test "a spoiled copy is replaced, but not once the file is unrecoverable" with s
 
     write_file("cups.txt", "my only copy\n")
     write_file("club/disk-1", "x")
-    write_file("club/disk-4", "")
-    expect run_harmless("fetch club cups.txt -f") == reported("fetch", 1, [
-      "Disk 1 is damaged.",
-      "Disk 2 is damaged.",
-      "Disk 4 is damaged.",
-      "Unrecoverable: disks 1, 2 and 4 are lost, and parity can only make up for two.",
-    ])
+    lose(4, :emptied)
+    expect run_harmless("fetch club cups.txt -f") == reported(
+      "fetch",
+      1,
+      "Disk 1 is damaged.\nDisk 2 is damaged.\nDisk 4 is damaged.\n" + unrecoverable("1, 2 and 4"),
+    )
     expect run_command("store cups.txt after").stdout == "Stored 13 bytes on 7 disks.\n"
   })
 }
@@ -715,8 +608,8 @@ test "repair makes every disk as it was first written" with scenarios {
   with_club(() => {
     write_file("club/notes.txt", "not a disk")
     before = all_files()
-    write_file("club/disk-{first}", "scribble")
-    remove_file("club/disk-{second}")
+    lose(first, :damaged)
+    lose(second, :deleted)
     result = run_command("repair club")
     expect result.exit_code == 0 and all_files() == before
     disks = if first == second {
@@ -731,7 +624,7 @@ test "repair makes every disk as it was first written" with scenarios {
 }
 
 test "an empty file is stored, repaired and fetched like any other" with scenarios {
-  with_tool(() => {
+  with_files(() => {
     write_file("empty.txt", "")
     expect run_command("store empty.txt club -p 3").stdout == "Stored 0 bytes on 3 disks.\n"
     report = lose(2, :damaged)
@@ -744,14 +637,11 @@ test "an empty file is stored, repaired and fetched like any other" with scenari
 test "a disk with a forged checksum stops every command, after its report" with scenarios {
   command = each(readers)
   with_club(() => {
-    write_file("club/disk-2", disk_file.seal(Volume(league_of(5), cups).label, 1, noise(22)))
-    expected = refusal("the disks pass their checksums, but don't hold the stored file")
-    expect run_harmless(command) == expected
-
-    remove_file("club/disk-4")
-    report = reported(command, 2, ["Disk 4 is missing."])
-    expect run_harmless(command)
-      == CommandResult { ..report, stderr: report.stderr + expected.stderr }
+    forge(2)
+    message = "the disks pass their checksums, but don't hold the stored file"
+    expect run_harmless(command) == refusal(message)
+    report = lose(4, :deleted)
+    expect run_harmless(command) == error_after(command, report, message)
   })
 }
 
@@ -761,7 +651,7 @@ test "the ticket's story" with scenarios {
     expect run_harmless("store cups.txt club") == refusal("\"club\": the folder isn't empty")
 
     write_file("club/disk-2", "scribble\n")
-    write_file("club/disk-5", "")
+    lose(5, :emptied)
     write_file("club/notes.txt", "not a disk\n")
     lost = "Disk 2 is damaged.\nDisk 5 is damaged.\n"
     expect run_harmless("check club")
@@ -775,50 +665,49 @@ test "the ticket's story" with scenarios {
       == CommandResult { stdout: cups, stderr: "Disk 1 is damaged.\nDisk 3 is damaged.\n" }
 
     write_file("club/disk-4", "z")
-    expect run_harmless("repair club") == reported("repair", 1, [
-      "Disk 1 is damaged.",
-      "Disk 3 is damaged.",
-      "Disk 4 is damaged.",
-      "Unrecoverable: disks 1, 3 and 4 are lost, and parity can only make up for two.",
-    ])
+    expect run_harmless("repair club") == reported(
+      "repair",
+      1,
+      "Disk 1 is damaged.\nDisk 3 is damaged.\nDisk 4 is damaged.\n" + unrecoverable("1, 3 and 4"),
+    )
   })
 }
 
 test "whatever fails, repair writes a disk whole or not at all" with scenarios {
   with_club(() => {
-    write_file("club/disk-2", "scribble")
+    lose(2, :damaged)
     check_all_or_nothing("repair club", reads: ["check club", "fetch club"])
   })
 }
 
 test "whatever fails, fetch leaves no partial file" with scenarios {
   with_club(() => {
-    remove_file("club/disk-2")
+    lose(2, :deleted)
     check_all_or_nothing("fetch club out")
   })
 }
 
 test "whatever fails, force leaves the old file or the stored one" with scenarios {
   with_club(() => {
-    remove_file("club/disk-2")
+    lose(2, :deleted)
     check_all_or_nothing("fetch club other.txt -f")
   })
 }
 
 test "whichever call fails, force harms no disk and says if it didn't finish" with scenarios {
   with_club(() => {
-    remove_file("club/disk-2")
-    write_file("club/disk-4", "scribble")
+    lose(2, :deleted)
+    lose(4, :damaged)
     var outcomes = Set<(Int, Bool)>()
     for passing in 0..200 {
       write_file("other.txt", "spoiled")
-      main_host().edit_disk(disk => { disk.failing_calls = [passing] })
+      fail_call_after(passing)
       result = run_command("fetch club other.txt -f")
       contents = read_file("other.txt")
       expect contents == cups or contents == "spoiled"
       outcomes.add((result.exit_code, contents == cups))
 
-      main_host().edit_disk(disk => { disk.failing_calls = [passing] })
+      fail_call_after(passing)
       expect run_harmless("fetch club club/disk-4 -f").exit_code == 2
     }
 
@@ -828,24 +717,22 @@ test "whichever call fails, force harms no disk and says if it didn't finish" wi
 }
 
 test "a full disk is reported, and nothing is left behind" with scenarios {
-  report = "Disk 2 is damaged.\n"
-  (command, file, stdout, stderr) = each(
-    ("store cups.txt new", "new/disk-1", "", ""),
-    ("fetch club out", "out", "", report),
-    ("fetch club other.txt -f", "other.txt", "", ""),
-    ("repair club", "club/disk-2", report, ""),
+  (command, file, has_report) = each(
+    ("store cups.txt new", "new/disk-1", false),
+    ("fetch club out", "out", true),
+    ("fetch club other.txt -f", "other.txt", false),
+    ("repair club", "club/disk-2", true),
   )
   with_club(() => {
-    write_file("club/disk-2", "scribble")
+    report = lose(2, :damaged)
     main_host().edit_disk(disk => { disk.free_bytes = 10 })
-    expected = refusal("\"{file}\": the disk is full")
     expect run_harmless(command)
-      == CommandResult { ..expected, stdout, stderr: stderr + expected.stderr }
+      == error_after(command, if has_report { report } else { "" }, "\"{file}\": the disk is full")
   })
 }
 
 test "two stores at once can't mix their disks" with scenarios {
-  with_tool(() => check_concurrent("store cups.txt club -p 3", "store other.txt club -p 5"))
+  with_files(() => check_concurrent("store cups.txt club -p 3", "store other.txt club -p 5"))
 }
 
 test "two forced fetches at once leave one whole file" with scenarios {
@@ -859,17 +746,17 @@ test "two forced fetches at once leave one whole file" with scenarios {
 test "a command beside a repair acts as if it ran before or after" with scenarios {
   command = each(readers)
   with_club(() => {
-    write_file("club/disk-2", "scribble")
-    remove_file("club/disk-4")
+    lose(2, :damaged)
+    lose(4, :deleted)
     check_concurrent("repair club", command)
   })
 }
 
 test "a drive that has no locks can still be used" with scenarios {
-  with_tool(() => {
+  with_files(() => {
     main_host().edit_disk(disk => { disk.has_flock = false })
     expect run_command("store cups.txt club").exit_code == 0
-    remove_file("club/disk-2")
+    lose(2, :deleted)
     expect run_command("repair club").exit_code == 0
     expect run_command("fetch club") == CommandResult { stdout: cups }
   })
@@ -877,12 +764,12 @@ test "a drive that has no locks can still be used" with scenarios {
 
 test "a store that fails halfway leaves only sound disks, and says so" with scenarios {
   passing = each(0..25)
-  with_tool(() => {
+  with_files(() => {
     main_host().edit_disk(disk => { disk.failing_changes = [passing] })
     result = run_command("store cups.txt club -p 3")
     expect result.exit_code == if result.stderr.is_empty() { 0 } else { 2 }
     for round in 0..3 {
-      image = read_file_bytes("club/disk-{round + 1}")
+      image = read_file_bytes(disk_path(round + 1))
       expect image == Volume(league_of(3), cups).image(round)
         or (image is none and result.exit_code == 2)
     }

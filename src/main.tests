@@ -1,10 +1,5 @@
-import server/scenarios { CommandResult, run_command, start_command }
-
-fn with_tool(scene: fn()) { scenarios.run(main, autostart: false, scene) }
-
-fn refusal(message: Str) -> CommandResult {
-  CommandResult { exit_code: 2, stderr: "rescue: {message} (see --help)\n" }
-}
+import server/scenarios { run_command, start_command }
+import ./scenes { bad_command_line, with_tool }
 
 test "bulk rescues two disks" with scenarios {
   with_tool(() => {
@@ -36,15 +31,15 @@ test "bulk reports a third loss" with scenarios {
 
 test "bulk refuses a bad command line" with scenarios {
   with_tool(() => {
-    expect run_command("bulk") == refusal("name at least one disk")
-    expect run_command("bulk 2 2") == refusal("disk 2 can only be smashed once")
+    expect run_command("bulk") == bad_command_line("name at least one disk")
+    expect run_command("bulk 2 2") == bad_command_line("disk 2 can only be smashed once")
     for disk in ["0", "8", "two", "-1", "99999999999999999999"] {
-      expect run_command("bulk 1 {disk}") == refusal("the disks are numbered from 1 to 7")
+      expect run_command("bulk 1 {disk}") == bad_command_line("the disks are numbered from 1 to 7")
     }
 
     for prime in [-3, 0, 1, 2, 9, 65_537] {
       expect run_command("bulk 1 -p {prime}")
-        == refusal("--prime must be an odd prime below 65,536")
+        == bad_command_line("--prime must be an odd prime below 65,536")
     }
   })
 }
@@ -208,7 +203,7 @@ test "a long list of lost disks takes two lines in a story, and one in bulk" wit
 test "only a small league is narrated" with scenarios {
   with_tool(() => {
     expect run_command("watch 1 2 -p {each(9, 13)}")
-      == refusal("--prime must be 3, 5, 7 or 11, though bulk takes larger ones")
+      == bad_command_line("--prime must be 3, 5, 7 or 11, though bulk takes larger ones")
   })
 }
 
