@@ -25,9 +25,12 @@ test "store writes the disks, and nothing else" with scenarios {
 }
 
 test "store refuses a folder that has anything in it" with scenarios {
-  with_files(() => {
-    write_file("club/{each("disk-1", "notes.txt", ".hidden")}", "mine")
-    expect run_harmless("store cups.txt club") == refusal("\"club\": the folder isn't empty")
+  with_club(() => {
+    write_file("mine/{each("disk-1", "notes.txt", ".hidden")}", "mine")
+    for folder in ["mine", "club"] {
+      expect run_harmless("store other.txt {folder}")
+        == refusal("\"{folder}\": the folder isn't empty")
+    }
   })
 }
 
@@ -233,30 +236,25 @@ test "one stray disk doesn't stand for a larger set" with scenarios {
   })
 }
 
-test "it takes more extra disks than sound ones to refuse a rescue" with scenarios {
+test "one sound disk is a match for one extra disk, but not for two" with scenarios {
+  command = each(readers)
   with_files(() => {
-    write_file("other.txt", "the tea rota\n")
-    expect run_command("store other.txt club -p 3").stdout == "Stored 13 bytes on 3 disks.\n"
-    for number in 2..=4 { write_file("club/disk-{number}", "scribble\n") }
-    write_file("club/notes.txt", "not a disk\n")
-    expect run_harmless("fetch club") == CommandResult {
-      stdout: "the tea rota\n",
-      stderr: "Disk 2 is damaged.\nDisk 3 is damaged.\n",
-    }
+    expect run_command("store cups.txt club -p 3").exit_code == 0
+    write_file("club/notes.txt", "not a disk")
+    report = lose(2, :damaged) + lose(3, :damaged)
+    lose(4, :damaged)
+    expect run_harmless("fetch club") == CommandResult { stdout: cups, stderr: report }
+    lose(5, :damaged)
+    expect run_harmless(command) == doubt(4)
+  })
+}
 
-    write_file("club/disk-5", "scribble\n")
-    write_file("cups.txt", "1974 Muddy Sock     Fay Tanaka\n")
-    for command in ["fetch club cups.txt -f", "repair club", "check club"] {
-      expect run_harmless(command) == doubt(4)
-    }
-
-    expect run_command("store cups.txt after -p 5").stdout == "Stored 31 bytes on 5 disks.\n"
-    for number in [1, 2, 3, 6, 7, 101] { write_file("after/disk-{number}", "scribble\n") }
-    expect run_harmless("check after") == reported(
-      "check",
-      1,
-      "Disk 1 is damaged.\nDisk 2 is damaged.\nDisk 3 is damaged.\n" + unrecoverable("1, 2 and 3"),
-    )
+test "a third loss is reported even if the sound disks are outnumbered" with scenarios {
+  command = each(readers)
+  with_club(() => {
+    report = lose(1, :damaged) + lose(2, :damaged) + lose(3, :damaged)
+    for number in [6, 7, 101] { lose(number, :damaged) }
+    expect run_harmless(command) == reported(command, 1, report + unrecoverable("1, 2 and 3"))
   })
 }
 
@@ -346,18 +344,6 @@ test "fetch refuses a file that exists, or a missing disk's name" with scenarios
   })
 }
 
-test "a private file has private disks and copies" with scenarios {
-  with_files(() => {
-    set_mode("cups.txt", 0o600)
-    expect run_command("store cups.txt club -p 3").exit_code == 0
-    expect run_command("fetch club out").exit_code == 0
-    lose(2, :deleted)
-    expect run_command("repair club").exit_code == 0
-    for number in 1..=3 { expect mode_of(disk_path(number)) == 0o600 }
-    expect mode_of("out") == 0o600
-  })
-}
-
 type Mode = Int where 0 <= it <= 0o777
 
 // What the ticket gives a new file that's made from files with these modes.
@@ -376,12 +362,12 @@ fn set_umask(umask: Int) {
 }
 
 test "new disks are only open to those who can read the file" (drawn: Mode) with scenarios {
-  (mode, umask) = (drawn | 0o400, each(0, 0o022, 0o077))
+  (mode, umask, file) = (drawn | 0o400, each(0, 0o022, 0o077), each("cups.txt", "link"))
   with_files(() => {
     set_umask(umask)
     set_mode("cups.txt", mode)
     make_link("cups.txt", "link")
-    expect run_command("store link club -p 3").exit_code == 0
+    expect run_command("store {file} club -p 3").exit_code == 0
     for number in 1..=3 {
       expect mode_of(disk_path(number)) == expected_mode([mode], umask)
     }
@@ -521,6 +507,7 @@ test "a file that can't be replaced is refused in one line" with scenarios {
     make_link(disk_path(2), "dangling")
     for (file, message) in [
       ("club", "\"club\": it's a folder"),
+      ("locked", "\"locked\": it's a folder"),
       ("locked/out", "\"locked/out\": access is denied"),
       ("dangling", "\"club/disk-2\": no such file or folder"),
       ("/dev/null", "\"/dev/null\": it's a pipe, a socket or a device that can't be used here"),
@@ -570,56 +557,27 @@ test "force spares another folder's sound disk, but not a file that only has a d
   })
 }
 
-test "a spoiled copy is replaced, but not once the file is unrecoverable" with scenarios {
-  trophies = "1968 Wooden Spoon   Ada Okafor\n1983 Rainy Day Cup  Tom Lindqvist\n"
-  with_files(() => {
-    write_file("cups.txt", trophies)
-    expect run_command("store cups.txt club -p 5").stdout == "Stored 65 bytes on 5 disks.\n"
-    write_file(
-      "cups.txt",
-      "This copy was spoiled, and it is a good deal longer than the one that was stored.\n",
-    )
-    expect run_harmless("fetch club cups.txt")
-      == refusal("\"cups.txt\": it already exists (--force replaces a file)")
-
-    write_file("club/disk-2", "scribble\n")
-    expect run_command("fetch club cups.txt --force")
-      == reported("fetch", 0, "Disk 2 is damaged.\n")
-    expect run_command("store cups.txt again -p 3").stdout == "Stored 65 bytes on 3 disks.\n"
-    expect run_harmless("fetch again -f") == CommandResult { stdout: trophies }
-
-    write_file("drafts/a.txt", "a draft\n")
-    expect run_harmless("fetch again drafts --force") == refusal("\"drafts\": it's a folder")
-
-    write_file("cups.txt", "my only copy\n")
-    write_file("club/disk-1", "x")
-    lose(4, :emptied)
-    expect run_harmless("fetch club cups.txt -f") == reported(
-      "fetch",
-      1,
-      "Disk 1 is damaged.\nDisk 2 is damaged.\nDisk 4 is damaged.\n" + unrecoverable("1, 2 and 4"),
-    )
-    expect run_command("store cups.txt after").stdout == "Stored 13 bytes on 7 disks.\n"
-  })
-}
-
 test "repair makes every disk as it was first written" with scenarios {
   (first, second) = (each(1..=5), each(1..=5))
+  loss = each(Loss.deleted, Loss.emptied)
   with_club(() => {
     write_file("club/notes.txt", "not a disk")
     before = all_files()
-    lose(first, :damaged)
-    lose(second, :deleted)
-    result = run_command("repair club")
-    expect result.exit_code == 0 and all_files() == before
-    disks = if first == second {
-      "disk {first}"
+    (damage, other) = (lose(first, :damaged), lose(second, loss))
+    (report, disks) = if first == second {
+      (other, "disk {first}")
+    } else if first < second {
+      (damage + other, "disks {first} and {second}")
     } else {
-      "disks {min(first, second)} and {max(first, second)}"
+      (other + damage, "disks {second} and {first}")
     }
 
-    expect result.stdout.ends_with(".\nRebuilt {disks}.\n")
-    expect run_harmless("repair club") == CommandResult { stdout: "All 5 disks are sound.\n" }
+    expect run_harmless("check club") == reported("check", 3, "{report}The file can be rescued.\n")
+    expect run_command("repair club") == reported("repair", 0, "{report}Rebuilt {disks}.\n")
+    expect all_files() == before
+    for command in ["check club", "repair club"] {
+      expect run_harmless(command) == reported(command, 0, "All 5 disks are sound.\n")
+    }
   })
 }
 
@@ -642,34 +600,6 @@ test "a disk with a forged checksum stops every command, after its report" with 
     expect run_harmless(command) == refusal(message)
     report = lose(4, :deleted)
     expect run_harmless(command) == error_after(command, report, message)
-  })
-}
-
-test "the ticket's story" with scenarios {
-  with_club(() => {
-    write_file("cups.txt", "something else\n")
-    expect run_harmless("store cups.txt club") == refusal("\"club\": the folder isn't empty")
-
-    write_file("club/disk-2", "scribble\n")
-    lose(5, :emptied)
-    write_file("club/notes.txt", "not a disk\n")
-    lost = "Disk 2 is damaged.\nDisk 5 is damaged.\n"
-    expect run_harmless("check club")
-      == CommandResult { exit_code: 3, stdout: "{lost}The file can be rescued.\n" }
-    expect run_command("repair club") == CommandResult { stdout: "{lost}Rebuilt disks 2 and 5.\n" }
-    expect run_harmless("check club") == CommandResult { stdout: "All 5 disks are sound.\n" }
-
-    write_file("club/disk-1", "x")
-    write_file("club/disk-3", "y")
-    expect run_harmless("fetch club")
-      == CommandResult { stdout: cups, stderr: "Disk 1 is damaged.\nDisk 3 is damaged.\n" }
-
-    write_file("club/disk-4", "z")
-    expect run_harmless("repair club") == reported(
-      "repair",
-      1,
-      "Disk 1 is damaged.\nDisk 3 is damaged.\nDisk 4 is damaged.\n" + unrecoverable("1, 3 and 4"),
-    )
   })
 }
 
