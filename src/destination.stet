@@ -6,7 +6,7 @@
 // The system may still deny the write itself, which src/old_file.stet explains.
 import file_details
 import io
-import ./disk_folder { disk_path }
+import ./disk_folder
 import ./league { Round }
 import ./survey { Survey }
 import ./wording
@@ -65,7 +65,7 @@ pub fn Destination.refuse_disks(self, folder: Path, found: Survey) {
 fn disk_at(file: Path, folder: Path, found: Survey) -> Round? {
   round = try disk_folder.round_named(file)
   is_in_set = round < found.label.league.round_count()
-    and io.stat_no_follow(disk_path(folder, round)) is some(disk)
+    and io.stat_no_follow(disk_folder.disk_path(folder, round)) is some(disk)
     and io.stat_no_follow(file) is some(named)
     and named.is_same_file(disk)
   if is_in_set or disk_folder.is_sound(file, round) { round } else { none }
@@ -75,7 +75,7 @@ fn disk_at(file: Path, folder: Path, found: Survey) -> Round? {
 // next repair would replace it.
 fn missing_disk_at(file: Path, folder: Path, found: Survey) -> Round? {
   for round in found.lost {
-    place = disk_path(folder, round)
+    place = disk_folder.disk_path(folder, round)
     is_in_place = match found.files[round] {
       :missing => io.is_within(file, place)
 

@@ -84,6 +84,8 @@ pub fn place_of_disk(number: Int) -> CommandResult {
 
 pub fn disk_path(number: Int) -> Text { "club/disk-{number}" }
 
+pub const scribble = "scribble"  // What a damaged disk holds.
+
 pub table Loss | state: Str {
   deleted      | "is missing"
   damaged      | "is damaged"
@@ -96,7 +98,7 @@ pub fn lose(number: Int, loss: Loss) -> ignorable Text {
   path = disk_path(number)
   match loss {
     :deleted => remove_file(path)
-    :damaged => write_file(path, "scribble")
+    :damaged => write_file(path, scribble)
     :emptied => write_file(path, "")
     :unreadable => main_host().edit_disk(disk => disk.denied.push(path))
   }
