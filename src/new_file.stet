@@ -18,8 +18,10 @@ pub fn save(file: Path, contents: [u8], mode: Mode) {
 
   if mode == privacy.usual { return io.save_new(file, contents) }
 
-  // Only a folder's save takes a mode. Unlike the others, it can't use a folder that it can't list,
-  // or wait for another save.
+  // Only `Folder.save_new` takes a mode. But it fails if the folder can't be listed, or another
+  // program is saving that name, where `io.save_new` and `io.save_new_private` would go on or wait.
+  // A private file is safe to fall back to, since it gives nobody more access than the mode would.
+  // If the folder really can't be written, that fails too.
   file_details.with_parent(
     file,
     (folder, name) => folder.save_new(name, contents, mode),

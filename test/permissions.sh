@@ -1,6 +1,7 @@
 #!/bin/sh
 # Runs the built program among files of other owners and groups, with permissions enforced. Setting
 # those up takes root, whose powers are then dropped for each run.
+# This keeps old_file's probe_for_denial in step with the runtime, so run it after upgrading Stet.
 set -e
 umask 022
 
