@@ -68,7 +68,7 @@ fn disk_at(file: Path, folder: Path, found: Survey) -> Round? {
     and io.stat_no_follow(disk_folder.disk_path(folder, round)) is some(disk)
     and io.stat_no_follow(file) is some(named)
     and named.is_same_file(disk)
-  if is_in_set or disk_folder.is_sound(file, round) { round } else { none }
+  if is_in_set or disk_folder.read_and_verify(file, round) is not none { round } else { none }
 }
 
 // The disk whose empty place a new file would take. It would count as a damaged disk there, and the

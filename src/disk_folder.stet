@@ -3,7 +3,7 @@ import file_changes { SaveOptions }
 import file_details
 import io
 import system { Overwrite }
-import ./disk_file { header_size, max_disks }
+import ./disk_file { Label, header_size, max_disks }
 import ./league { Round }
 import ./privacy { Mode }
 import ./survey { DiskFile, Survey }
@@ -79,9 +79,9 @@ fn read_image(file: io.File, round: Round) -> List<u8> {
   file.read_all(label.disk_size())
 }
 
-// Whether this file is a sound disk for the round, of any store.
-pub fn is_sound(file: Path, round: Round) -> Bool {
-  disk_file.verify(read_image(io.open(file), round), round) is not none
+// Reads a file, and returns none unless it's a sound disk for the round, of any store.
+pub fn read_and_verify(file: Path, round: Round) -> Label? {
+  disk_file.verify(read_image(io.open(file), round), round)
 }
 
 // Each disk is written under another name and then renamed, so it appears whole or not at all, and

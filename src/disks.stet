@@ -7,7 +7,7 @@ import ./league { League, Round, Team }
 import ./source { Source }
 import ./stripe { Audit, Stripe, others_give_block, same_cells, same_xor }
 import ./striping { stripe_bytes, stripe_count, stripe_of }
-import ./zigzag { Step }
+import ./zigzag { Step, Unrecoverable }
 
 // A smashed disk lacks every slot. They're only listed once its rescue begins, since a list of them
 // can be far larger than the disk.
@@ -29,8 +29,6 @@ fn Disk.lost_count(self, league: League) -> Int {
   }
 }
 
-pub data Unrecoverable { lost_disks: List<Round> }
-
 // It can't be copied, so a command can't keep a spare from before the smash.
 pub unique type DiskArray {
   pub readonly league: League,
@@ -45,7 +43,7 @@ pub unique type DiskArray {
 }
   claim @block_size == striping.block_size_for(@league, @stored_size)
   claim @bytes.size == layout.block_count(@league) * @block_size
-    and striping.is_even(@league, @bytes.size)
+    and striping.makes_equal_blocks(@league, @bytes.size)
   claim @disks.size == @league.round_count()
   claim every disk in @disks {
     if disk is :lacking(slots) {

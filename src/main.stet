@@ -75,10 +75,10 @@ fn disks_of(league: League, words: [Text]) -> List<Round> {
   choice.disks(league, words) catch e { fail cli.invalid("rescue", "{e}") }
 }
 
-fn tell(mode: story.Mode, words: [Text], options: Story) -> Outcome {
+fn tell(role: story.Role, words: [Text], options: Story) -> Outcome {
   league = small_league_of(options.prime)
   picked: List<Round>? = if words.is_empty() { none } else { disks_of(league, words) }
-  story.tell(mode, league, picked, options.pause)
+  story.tell(role, league, picked, options.pause)
 }
 
 // Returns the exit code.
@@ -91,9 +91,9 @@ fn run(command: Command) -> u8 {
       and choice.names(words, smashed)
   }
 
-  claim before story.tell(mode, league, picked, pause) {
+  claim before story.tell(role, league, picked, pause) {
     command is :watch(words, options) | :play(words, options)
-      and (mode == :play) == (command is :play(_, _))
+      and (role == :play) == (command is :play(_, _))
       and league.prime == options.prime
       and pause == options.pause
       and if picked is some(rounds) { choice.names(words, rounds) } else { words.is_empty() }

@@ -224,11 +224,11 @@ test "every story has a step for each lost block, and fits 80 columns" with scen
 
 test "any story fits 80 columns, whatever is smashed or typed" (picks: List<u8>, keys: List<u8>)
     with scenarios {
-  (mode, prime) = (each("watch", "play"), each(3, 5, 7, 11))
+  (command, prime) = (each("watch", "play"), each(3, 5, 7, 11))
   disks = Set.of(picks.map(pick => pick % prime + 1) + [prime]).keys().sorted()
   input = keys.map(key => "{Char(u8('a') + key % 26)}\n").join("")
   with_tool(() => {
-    result = run_command("{mode} {disks.map(disk => "{disk}").join(" ")} -p {prime}", input)
+    result = run_command("{command} {disks.map(disk => "{disk}").join(" ")} -p {prime}", input)
     expect result.exit_code == if disks.size > 2 { 1 } else { 0 }
     for line in result.stdout.lines() { expect line.char_count() <= 80 }
   })

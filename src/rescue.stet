@@ -3,13 +3,12 @@ part proofs/rescue
 
 import sha256 { sha256, sha256_of }
 import ./blocks { lies_between }
-import ./disks { Unrecoverable }
 import ./layout
 import ./league { Round }
 import ./survey { Survey }
 import ./volume { Volume, is_stored }
 import ./wording
-import ./zigzag
+import ./zigzag { Unrecoverable }
 
 // It takes a disk that was edited and then given a new checksum.
 pub data WrongDigest {}

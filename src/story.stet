@@ -17,8 +17,8 @@ import ./records
 import ./wording
 import ./zigzag { Step }
 
-// Whether the program or the player finds each step.
-pub type Mode = watch | play
+// Whether the player watches the program find each step, or finds them.
+pub type Role = watch | play
 
 // The input ended before any disk was picked.
 pub data NothingPicked {}
@@ -149,7 +149,7 @@ fn Stage.ask_for_step(
 }
 
 // Asks which disks to smash if none have been picked.
-pub fn tell(mode: Mode, league: League, picked: List<Round>?, pause: Duration) -> Outcome {
+pub fn tell(role: Role, league: League, picked: List<Round>?, pause: Duration) -> Outcome {
   proved require if picked is some(rounds) { league.are_rounds_in_order(rounds) }
   claim if succeeds { DiskArray.plan called }
   claim before DiskArray.plan(array) { array.league == league }
@@ -191,7 +191,7 @@ pub fn tell(mode: Mode, league: League, picked: List<Round>?, pause: Duration) -
 
   rounds: RoundPair? = if smashed is [first, second] { RoundPair { first, second } } else { none }
   stage.show([line("A team that lacks only one block can restore it, as the XOR of its others.")])
-  match mode {
+  match role {
     :watch => stage.narrate(edit array, plan, rounds)
     :play => stage.quiz(edit array, plan, rounds)
   }

@@ -30,7 +30,7 @@ pub fn stripe_size(league: League) -> Size { layout.block_count(league) * stripe
 
 // Describes one of the stripes of an array of `total` bytes.
 fn stripe_at(league: League, total: Size, number: Int) -> Stripe {
-  proved require is_even(league, total), 0 <= number < stripe_count(league, total)
+  proved require makes_equal_blocks(league, total), 0 <= number < stripe_count(league, total)
   claim result == stripe_of(league, total, number)
 
   before = number * stripe_width(league)
@@ -53,7 +53,7 @@ pub trait Change {
 // However the stripes are batched, the change is made to each of them, and nothing else happens to
 // it.
 pub fn change_each<C: Change>(league: League, edit all: [u8], change: C) {
-  proved require change.suits(league), is_even(league, all.size)
+  proved require change.suits(league), makes_equal_blocks(league, all.size)
   claim every number in 0..stripe_count(league, all.size) {
     change.is_made(
       stripe_of(league, all.size, number),
@@ -95,7 +95,7 @@ fn change_batch<C: Change>(
   edit batch: [u8],
   change: C,
 ) {
-  proved require change.suits(league), is_even(league, total)
+  proved require change.suits(league), makes_equal_blocks(league, total)
   proved require batch.size == min(count * stripe_size(league), total - first * stripe_size(league))
   claim is_under_way(
     change,
@@ -125,7 +125,7 @@ fn change_batch<C: Change>(
 // Compares every byte with the original, and works out the parity afresh.
 pub fn audit<S: Source + Copy>(league: League, all: [u8], original: S) -> Audit {
   spec contents = original.whole()
-  proved require is_even(league, all.size),
+  proved require makes_equal_blocks(league, all.size),
     all.size == layout.block_count(league) * block_size_for(league, contents.size)
   claim result.is_as_written == holds(league, all, contents)
   claim result.parity_agrees == has_right_parity(league, all)
@@ -144,7 +144,7 @@ pub fn audit<S: Source + Copy>(league: League, all: [u8], original: S) -> Audit 
 fn audit_stripe<S: Source + Copy>(league: League, all: [u8], original: S, number: Int) -> Audit {
   spec contents = original.whole()
   spec stripe = stripe_of(league, all.size, number)
-  proved require is_even(league, all.size),
+  proved require makes_equal_blocks(league, all.size),
     all.size == layout.block_count(league) * block_size_for(league, contents.size)
   proved require 0 <= number < stripe_count(league, all.size)
   claim result.is_as_written == stripe.holds(stripe_bytes(league, all, number), contents)
@@ -162,7 +162,7 @@ fn audit_stripe<S: Source + Copy>(league: League, all: [u8], original: S, number
 // Gathers a team's block from every stripe.
 pub fn block(league: League, all: [u8], team: Team, round: Round) -> List<u8> {
   require round < league.round_count(), league.has_block(team, round)
-  proved require is_even(league, all.size)
+  proved require makes_equal_blocks(league, all.size)
   claim is_block(league, all, team, round, result)
 
   width = stripe_width(league)

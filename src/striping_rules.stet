@@ -6,8 +6,8 @@ pub spec fn block_size_for(league: League, data_size: Int) -> Int {
   max(data_size.ceil_div(layout.data_block_count(league)), 1)
 }
 
-// Whether this many bytes make equal blocks.
-pub spec fn is_even(league: League, size: Int) -> Bool {
+// Whether an array of this many bytes divides exactly among the league's blocks.
+pub spec fn makes_equal_blocks(league: League, size: Int) -> Bool {
   0 < size <= 1 << 56 and size % layout.block_count(league) == 0
 }
 

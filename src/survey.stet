@@ -1,4 +1,5 @@
-// Works out which of a folder's disks are sound, from their bytes alone.
+// What a folder's files say, once they've been read: which disks are sound, whether names past the
+// end of their set outnumber them, and what mode a file that's made from them should have.
 import parallel
 import ./disk_file { Label, is_disk, max_disks }
 import ./league { Round }

@@ -12,6 +12,9 @@ import ./league { League, Round, Team }
 // A team works out its block in this round from all of its others.
 pub data Step { team: Team, round: Round }
 
+// The failure of a rescue, real or simulated, for which there's no plan.
+pub data Unrecoverable { lost_disks: List<Round> }
+
 // Returns none if too many rounds are lost.
 pub fn plan(league: League, lost: [Round]) -> List<Step>? {
   require every round in lost { round < league.round_count() }

@@ -4,7 +4,7 @@ part of striping
 // Both an array's bytes and its data are a whole number of columns, which have a byte of each
 // block.
 pub proof fn columns_of(league: League, size: Int, number: Int) {
-  require is_even(league, size), 0 <= number
+  require makes_equal_blocks(league, size), 0 <= number
 
   spec columns = size / layout.block_count(league)
   claim size == columns * layout.block_count(league)
@@ -15,7 +15,7 @@ pub proof fn columns_of(league: League, size: Int, number: Int) {
 }
 
 pub proof fn stripe_fits(league: League, size: Int, number: Int) {
-  require is_even(league, size), 0 <= number < stripe_count(league, size)
+  require makes_equal_blocks(league, size), 0 <= number < stripe_count(league, size)
 
   spec stripe = stripe_of(league, size, number)
   spec from = number * stripe_size(league)
@@ -34,7 +34,7 @@ pub proof fn stripe_fits(league: League, size: Int, number: Int) {
 
 // A stripe's data is the contents from its start up to the next one's, or to their end.
 pub proof fn data_fits(league: League, size: Int, data_size: Int, number: Int) {
-  require is_even(league, size), 0 <= number < stripe_count(league, size), 0 <= data_size
+  require makes_equal_blocks(league, size), 0 <= number < stripe_count(league, size), 0 <= data_size
   require size == layout.block_count(league) * block_size_for(league, data_size)
 
   spec stripe = stripe_of(league, size, number)
@@ -51,7 +51,7 @@ pub proof fn data_fits(league: League, size: Int, data_size: Int, number: Int) {
 }
 
 proof fn every_byte_has_a_stripe(league: League, size: Int, data_size: Int, at: Int) {
-  require is_even(league, size), 0 <= at < data_size
+  require makes_equal_blocks(league, size), 0 <= at < data_size
   require size == layout.block_count(league) * block_size_for(league, data_size)
 
   spec number = at / (layout.data_block_count(league) * stripe_width(league))
@@ -68,7 +68,7 @@ spec fn stripe_holds(league: League, all: [u8], contents: [u8], number: Int) -> 
 }
 
 proof fn stripe_reads_back(league: League, all: [u8], contents: [u8], number: Int) {
-  require is_even(league, all.size), 0 <= number < stripe_count(league, all.size)
+  require makes_equal_blocks(league, all.size), 0 <= number < stripe_count(league, all.size)
   require all.size == layout.block_count(league) * block_size_for(league, contents.size)
 
   spec per_stripe = layout.data_block_count(league) * stripe_width(league)
@@ -95,7 +95,7 @@ proof fn stripe_reads_back(league: League, all: [u8], contents: [u8], number: In
 
 // The array holds the contents just when each stripe holds its part.
 pub proof fn stripes_hold_all(league: League, all: [u8], contents: [u8]) {
-  require is_even(league, all.size)
+  require makes_equal_blocks(league, all.size)
   require all.size == layout.block_count(league) * block_size_for(league, contents.size)
 
   spec count = stripe_count(league, all.size)
