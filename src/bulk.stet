@@ -1,9 +1,9 @@
 // Times a rescue of many megabytes, without narrating it.
 import cores
-import ./disks { DiskArray }
 import ./league { League, Round }
 import ./outcome { Outcome }
 import ./records
+import ./simulated_array { DiskArray }
 import ./wording
 
 // No list could hold much more.

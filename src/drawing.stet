@@ -2,9 +2,9 @@
 import codec
 import extra/tui { Run, Style }
 import ./cycle { RoundPair }
-import ./disks { DiskArray }
 import ./layout
 import ./league { League, Round, Team }
+import ./simulated_array { DiskArray }
 import ./teams
 import ./wording
 import ./zigzag { Step }

@@ -1,9 +1,9 @@
 import random
-import ./disk_file { max_disks }
 import ./league { League }
+import ./real_files/disk_file { max_disks }
+import ./real_files/survey { DiskFile }
+import ./real_files/volume { Volume }
 import ./source { Source }
-import ./survey { DiskFile }
-import ./volume { Volume }
 
 pub const small_primes = [3, 5, 7, 11, 13]
 

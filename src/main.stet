@@ -2,15 +2,15 @@ import cli
 import io
 import ./bulk
 import ./choice
-import ./destination
-import ./disk_file
-import ./disks { DiskArray }
-import ./keeping
 import ./league { League, Round }
 import ./outcome { Outcome }
-import ./rescue
+import ./real_files/destination
+import ./real_files/disk_file
+import ./real_files/keeping
+import ./real_files/rescue
+import ./real_files/survey
+import ./simulated_array { DiskArray }
 import ./story
-import ./survey
 import ./teams
 
 // The records are only written once, so the array that's checked is the one that was smashed.

@@ -1,7 +1,7 @@
 // How a rescue ended. Success is never taken on trust: the disks are compared with what was
 // written.
-import ./disks { DiskArray }
 import ./records { Ledger }
+import ./simulated_array { DiskArray }
 
 pub table Outcome | exit_code: u8 {
   rescued         | 0

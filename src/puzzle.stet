@@ -1,6 +1,6 @@
 // The puzzle: the player names the team that can restore the next block.
-import ./disks { DiskArray }
 import ./league { Round }
+import ./simulated_array { DiskArray }
 import ./teams
 import ./wording
 import ./zigzag { Step }

@@ -4,10 +4,10 @@ import system
 import server/scenarios {
   CommandResult, main_host, read_file_bytes, remove_file, run_command, write_file,
 }
-import ./disk_file
 import ./helpers { league_of, noise }
 import ./main
-import ./volume { Volume }
+import ./real_files/disk_file
+import ./real_files/volume { Volume }
 
 // Starting a scene
 

@@ -7,13 +7,13 @@ import terminal
 import extra/tui
 import ./choice
 import ./cycle { RoundPair }
-import ./disks { DiskArray }
 import ./drawing { Line, line }
 import ./layout
 import ./league { League, Round }
 import ./outcome { Outcome }
 import ./puzzle { Score }
 import ./records
+import ./simulated_array { DiskArray }
 import ./wording
 import ./zigzag { Step }
 
@@ -77,7 +77,7 @@ fn Stage.narrate(self, edit array: DiskArray, plan: [Step], rounds: RoundPair?) 
     @show(drawing.restored(array, rounds, step))
   }
 
-  proof disks.no_dead_end(array, smashed.lost_disks(), plan)
+  proof simulated_array.no_dead_end(array, smashed.lost_disks(), plan)
 }
 
 // The cycle would give the answers away, so it's drawn last.
@@ -108,7 +108,7 @@ fn Stage.quiz(self, edit array: DiskArray, plan: [Step], rounds: RoundPair?) {
     @show(drawing.restored(array, none, step))
   }
 
-  proof disks.no_dead_end(array, smashed.lost_disks(), plan)
+  proof simulated_array.no_dead_end(array, smashed.lost_disks(), plan)
   @wait()
   if rounds is some(pair) { @show(drawing.cycle_with_key(array, pair)) }
   @show([line(score.summary(), drawing.heading)])

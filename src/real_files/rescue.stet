@@ -2,13 +2,13 @@
 part proofs/rescue
 
 import sha256 { sha256, sha256_of }
-import ./blocks { lies_between }
-import ./layout
-import ./league { Round }
+import ../blocks { lies_between }
+import ../layout
+import ../league { Round }
+import ../wording
+import ../zigzag { Unrecoverable }
 import ./survey { Survey }
 import ./volume { Volume, is_stored }
-import ./wording
-import ./zigzag { Unrecoverable }
 
 // It takes a disk that was edited and then given a new checksum.
 pub data WrongDigest {}

@@ -1,6 +1,6 @@
 // Disks that pass their checksums, but may not hold the user's file.
 import server/scenarios { CommandResult, run_command, write_file }
-import ./scenes {
+import ../scenes {
   Loss, copy_file, cups, denied, disk_path, error_after, forge, lose, place_of_disk, readers,
   refusal, reported, run_harmless, unrecoverable, with_club, with_files,
 }

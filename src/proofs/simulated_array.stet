@@ -1,5 +1,5 @@
 // Why the blocks that aren't marked as lost are always right, and why a rebuild leaves none marked.
-part of disks
+part of simulated_array
 
 // The count of lost blocks, as a sum that can't overflow.
 spec fn DiskArray.lost_total(self) -> Int { @disks.sum(disk => disk.lost_count(@league)) }

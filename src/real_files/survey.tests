@@ -1,4 +1,4 @@
-import ./helpers { files_of }
+import ../helpers { files_of }
 
 test "it finds the missing, damaged, misnamed and unreadable disks" {
   var files = files_of(7, "cups")

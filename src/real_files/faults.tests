@@ -3,8 +3,8 @@ import server/scenarios {
   CommandResult, check_all_or_nothing, check_concurrent, main_host, read_file, read_file_bytes,
   run_command, write_file,
 }
-import ./helpers { league_of }
-import ./scenes {
+import ../helpers { league_of }
+import ../scenes {
   cups, disk_path, error_after, fail_call_after, lose, readers, run_harmless, with_club, with_files,
 }
 import ./volume { Volume }

@@ -1,16 +1,16 @@
 // The commands that keep a user's own file on disks that are real files.
 import io
+import ../league { League, Round }
+import ../wording
 import ./attempt { Attempt, Stream }
 import ./destination
 import ./disk_folder
-import ./league { League, Round }
+import ./input_file
 import ./new_file
 import ./old_file
-import ./original
 import ./rescue
 import ./survey { Survey }
 import ./volume { Volume, is_stored }
-import ./wording
 
 pub table Ending | exit_code: u8 {
   done           | 0
@@ -29,12 +29,12 @@ pub fn store(file: Path, path: Path, league: League) -> Ending {
   claim before disk_folder.write(_, made, _, overwrite, mode) {
     overwrite == :nothing
       and made.label.league == league
-      and any original.read(_) returned reading {
+      and any input_file.read(_) returned reading {
         is_stored(made.label, made.blocks, reading.contents) and mode == reading.disk_mode
       }
   }
 
-  original.Reading { contents, disk_mode } = original.read(file)
+  input_file.Reading { contents, disk_mode } = input_file.read(file)
   volume = Volume(league, contents)
   _ = take contents  // The disks have all of it now.
   folder = io.Folder.open_or_create(path)

@@ -3,13 +3,13 @@
 // - even by force, anything but a regular file
 // - even by force, a file that has or would take a disk's place.
 //
-// The system may still deny the write itself, which src/old_file.stet explains.
+// The system may still deny the write itself, which old_file.stet explains.
 import file_details
 import io
+import ../league { Round }
+import ../wording
 import ./disk_folder
-import ./league { Round }
 import ./survey { Survey }
-import ./wording
 
 pub type Destination =
   | standard_output

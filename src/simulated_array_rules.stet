@@ -1,5 +1,5 @@
 // Words for claims about an array. None of this is built.
-part of disks
+part of simulated_array
 
 spec fn is_marked(disks: [Disk], round: Int, slot: Int) -> Bool {
   0 <= round < disks.size and disks[round].lacks(slot)

@@ -1,9 +1,9 @@
 // The format of a disk that's a real file: a header, its round's blocks, and a checksum of both.
 // README.md gives it in full. People keep these files, so it mustn't change.
 import sha256 { sha256, sha256_of }
-import ./layout
-import ./league { League, Round }
-import ./stripe { Stripe }
+import ../layout
+import ../league { League, Round }
+import ../stripe { Stripe }
 
 pub const max_disks = 101
 pub const max_file_size = 1_000_000_000

@@ -1,4 +1,4 @@
-import ./helpers { league_of, noise, plain_stripe, small_primes }
+import ../helpers { league_of, noise, plain_stripe, small_primes }
 
 // The disks as README.md describes them.
 fn plain_images(prime: Int, contents: [u8]) -> List<List<u8>> {

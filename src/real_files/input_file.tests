@@ -1,7 +1,7 @@
 // A file that another program changes while it's being stored.
 import sim
 import server/scenarios { main_host, read_file, run_command, write_file }
-import ./scenes { cups, is_folder, refusal, with_files }
+import ../scenes { cups, is_folder, refusal, with_files }
 
 type Change =
   | edit_in_place

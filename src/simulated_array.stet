@@ -1,5 +1,5 @@
 // The simulated disks. Their bytes are kept in stripes, which are shared out among the cores.
-part disks_rules, proofs/disks
+part simulated_array_rules, proofs/simulated_array
 
 import ./changes { Rebuild, Restore, Wipe, Write }
 import ./layout

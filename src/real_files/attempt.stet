@@ -4,10 +4,10 @@
 // printed by `Attempt.report` alone. That comes after `--force` has replaced its file, which may
 // still be refused, but before any other write.
 import io
+import ../wording
+import ../zigzag { Unrecoverable }
 import ./rescue { WrongDigest }
 import ./survey { Survey }
-import ./wording
-import ./zigzag { Unrecoverable }
 
 // Where a command's reports go.
 pub type Stream = output | error

@@ -1,10 +1,10 @@
 // What a folder's files say, once they've been read: which disks are sound, whether names past the
 // end of their set outnumber them, and what mode a file that's made from them should have.
 import parallel
+import ../league { Round }
+import ../wording { disk_number }
 import ./disk_file { Label, is_disk, max_disks }
-import ./league { Round }
 import ./privacy { Mode }
-import ./wording { disk_number }
 
 // What's under one disk's name.
 pub type DiskFile = missing | unreadable | not_file | bytes(List<u8>, mode: Int)

@@ -2,8 +2,8 @@
 import server/scenarios {
   CommandResult, main_host, read_file, read_file_bytes, run_command, write_file,
 }
-import ./helpers { noise }
-import ./scenes {
+import ../helpers { noise }
+import ../scenes {
   all_files, cups, denied, disk_path, lose, make_link, mode_of, place_of_disk, refusal,
   run_harmless, set_mode, with_club, with_files,
 }

@@ -1,10 +1,10 @@
 // The modes of new disks and copies.
 import sim
 import server/scenarios { CommandResult, main_host, remove_file, run_command, write_file }
-import ./disk_file
-import ./scenes {
+import ../scenes {
   all_files, cups, disk_path, lose, make_link, mode_of, scribble, set_mode, with_club, with_files,
 }
+import ./disk_file
 
 type AnyMode = Int where 0 <= it <= 0o777
 

@@ -1,7 +1,7 @@
 // The four commands on ordinary folders, with disks that are sound or lost.
 import server/scenarios { CommandResult, read_file, run_command, start_command, write_file }
-import ./helpers { league_of, noise }
-import ./scenes {
+import ../helpers { league_of, noise }
+import ../scenes {
   Loss, all_files, bad_command_line, copy_file, cups, denied, disk_path, is_folder, lose, readers,
   refusal, reported, run_harmless, unrecoverable, with_club, with_files,
 }

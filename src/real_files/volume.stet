@@ -1,9 +1,9 @@
 // A stored file in memory: its label, and the blocks of each of its disks in turn.
 import sha256 { sha256, sha256_of }
+import ../layout
+import ../league { League, Round }
+import ../source { Given }
 import ./disk_file { Label }
-import ./layout
-import ./league { League, Round }
-import ./source { Given }
 
 pub type Volume { pub readonly label: Label, pub readonly blocks: List<u8> }
 

@@ -1,4 +1,4 @@
-import ./helpers { files_of, noise, small_primes }
+import ../helpers { files_of, noise, small_primes }
 import ./disk_file
 
 test "every byte comes back, whichever two disks are lost" {

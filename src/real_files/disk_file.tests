@@ -1,5 +1,5 @@
 import codec
-import ./helpers { league_of, noise }
+import ../helpers { league_of, noise }
 
 fn sample_label() -> Label { Label { league: league_of(5), size: 13, digest: noise(32) } }
 fn sample_disk() -> List<u8> { seal(sample_label(), 1, "blocks") }

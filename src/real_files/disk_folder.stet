@@ -3,12 +3,12 @@ import file_changes { SaveOptions }
 import file_details
 import io
 import system { Overwrite }
+import ../league { Round }
+import ../wording
 import ./disk_file { Label, header_size, max_disks }
-import ./league { Round }
 import ./privacy { Mode }
 import ./survey { DiskFile, Survey }
 import ./volume { Volume }
-import ./wording
 
 fn disk_name(round: Round) -> Text { "disk-{wording.disk_number(round)}" }
 
