@@ -4,11 +4,8 @@ import ./bulk
 import ./choice
 import ./league { League, Round }
 import ./outcome { Outcome }
-import ./real_files/destination
 import ./real_files/disk_file
 import ./real_files/keeping
-import ./real_files/rescue
-import ./real_files/survey
 import ./simulated_array { DiskArray }
 import ./story
 import ./teams
@@ -131,12 +128,7 @@ fn main() -> u8 {
     match e {
       cli.Error(mistake) => cli.report(mistake)
       story.NothingPicked(_) => io.report(2, "rescue: the input ended before any disk was picked")
-      survey.MixedStores(reason) => io.report(2, "rescue: {reason}")
-      rescue.WrongDigest(reason) => io.report(2, "rescue: {reason}")
-      rescue.Outnumbered(reason) => io.report(2, "rescue: {reason}")
-      destination.NameOfDisk(reason) => io.report(2, "rescue: {reason}")
-      destination.NeedsForce(reason) => io.report(2, "rescue: {reason}")
-      io.Error(reason) => io.report(2, "rescue: {reason}")
+      else => io.report(2, "rescue: {e}")  // Each of the others words its own refusal.
     }
   }
 }
