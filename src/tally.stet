@@ -217,6 +217,9 @@ inline fn xor_into_both(edit first: [u8], edit second: [u8], bytes: [u8]) {
     }
 
     bytes.prefetch(at + prefetch_distance)
+
+    // The copy costs nothing, as it stays in registers. It's here because an array of 64 bytes gets
+    // the callers a version for AVX-512. Without it, `stet asm Tally.add_data` shows only AVX2.
     var line = [u8(0); line_size]
     for i in 0..line_size { line[i] = bytes[at + i] }
     for i in 0..line_size { first[at + i] ^= line[i] }
