@@ -2,35 +2,27 @@
 # Keeps real files with the built program: links and pipes, the time for 64 MB, and the largest file.
 # The time limit is for an optimized build, which `stet test --scripts` only makes with --thorough.
 set -e
-
-# Usage: exits CODE ARGS...
-exits() {
-  expected=$1
-  shift
-  code=0
-  "$PROGRAM" "$@" || code=$?
-  test "$code" -eq "$expected"
-}
+. "$(dirname "$0")/helpers.sh"
 
 # Usage: rescue FILE PRIME. It loses two disks, and sets ms to the time that fetching took.
 rescue() {
-  "$PROGRAM" store "$1" disks -p "$2"
+  exits 0 store "$1" disks -p "$2"
   mv disks/disk-1 first
   third=$(cksum < disks/disk-3)
   printf scribble | dd of=disks/disk-3 bs=1 seek=500000 conv=notrunc status=none
   exits 3 check disks
 
   began=$(date +%s%N)
-  "$PROGRAM" fetch disks > /dev/null
+  exits 0 fetch disks > /dev/null
   ms=$((($(date +%s%N) - began) / 1000000))
   echo "Fetched $1 from $2 disks in $ms ms."
 
-  "$PROGRAM" fetch disks fetched
+  exits 0 fetch disks fetched
   cmp fetched "$1"
   echo spoiled >> fetched
-  "$PROGRAM" fetch disks fetched --force
+  exits 0 fetch disks fetched --force
   cmp fetched "$1"
-  "$PROGRAM" repair disks
+  exits 0 repair disks
   cmp first disks/disk-1
   test "$(cksum < disks/disk-3)" = "$third"
   rm -r disks first fetched
@@ -38,23 +30,23 @@ rescue() {
 
 # Repairing a link to a sound disk mustn't write through it.
 echo cups > cups
-"$PROGRAM" store cups club
-"$PROGRAM" store cups twin
+exits 0 store cups club
+exits 0 store cups twin
 ln -sf disk-3 club/disk-2
 ln -f club/disk-5 club/disk-4
-"$PROGRAM" repair club
+exits 0 repair club
 diff club twin
 
 # Force keeps a link and a mode, and leaves a disk's other name, a pipe and a stream alone.
 echo spoiled > copy
 chmod 440 copy
 ln -s copy link
-"$PROGRAM" fetch club link -f
+exits 0 fetch club link -f
 cmp copy cups
 test -L link
 test "$(stat -c %a copy)" = 440
 ln club/disk-1 second-name
-"$PROGRAM" fetch club second-name -f
+exits 0 fetch club second-name -f
 cmp second-name cups
 ln -s club/disk-1 link-to-disk
 mkfifo pipe
@@ -71,7 +63,7 @@ ln -s disk-1 twin/disk-1
 ln -sf ../link twin/disk-2
 chmod 640 copy
 echo spoiled > copy
-"$PROGRAM" fetch twin copy -f
+exits 0 fetch twin copy -f
 cmp copy cups
 exits 2 fetch twin twin/disk-2 -f 2> errors
 test "$(cat errors)" = "rescue: that file would take the place of disk 2"
@@ -80,7 +72,8 @@ test "$(cat errors)" = "rescue: that file would take the place of disk 2"
 rm club/disk-1
 mkfifo club/disk-1
 truncate -s 100G club/disk-2
-test "$("$PROGRAM" fetch club)" = cups
+exits 0 fetch club > printed
+cmp printed cups
 exits 2 repair club
 exits 2 fetch twin > /dev/full
 

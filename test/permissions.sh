@@ -3,19 +3,20 @@
 # those up takes root, whose powers are then dropped for each run.
 # This keeps old_file's probe_for_denial in step with the runtime, so run it after upgrading Stet.
 set -e
+. "$(dirname "$0")/helpers.sh"
 umask 022
 
-plain() { setpriv --bounding-set=-all --inh-caps=-all "$@"; }
+launcher="setpriv --bounding-set=-all --inh-caps=-all"
 
 touch probe
-if ! chown 1234:1234 probe || ! plain true || plain chmod 600 probe 2> /dev/null; then
+if ! chown 1234:1234 probe || ! $launcher true || $launcher chmod 600 probe 2> /dev/null; then
   echo "it needs root and setpriv" > "$SKIP_FILE"
   exit 0
 fi
 
 echo cups > cups
 chmod 600 cups
-plain "$PROGRAM" store cups club -p 5
+exits 0 store cups club -p 5
 
 # A damaged disk is rebuilt as a missing one is, whoever it belongs to.
 for owner in 0:1234 1234:0 1234:1234; do
@@ -23,22 +24,20 @@ for owner in 0:1234 1234:0 1234:1234; do
   chown "$owner" club/disk-1
   chmod 664 club/disk-1
   rm club/disk-2
-  plain "$PROGRAM" repair club
+  exits 0 repair club
   test "$(stat -c '%u:%g %a' club/* | sort -u)" = "0:$(id -g) 600"
 done
 
 # A private copy can go in a folder that can't be listed.
 mkdir -m 300 box
-plain "$PROGRAM" fetch club box/copy
+exits 0 fetch club box/copy
 cmp box/copy cups
 test "$(stat -c %a box/copy)" = 600
 
 # Usage: refused FILE
 refused() {
   before=$(stat -c '%i %u:%g %a' "$1"; cat "$1"; ls -A "$(dirname "$1")")
-  code=0
-  plain "$PROGRAM" fetch club "$1" -f > printed 2> errors || code=$?
-  test "$code" -eq 2
+  exits 2 fetch club "$1" -f > printed 2> errors
   test ! -s printed
   echo "rescue: \"$1\": access is denied" | diff - errors
   test "$(stat -c '%i %u:%g %a' "$1"; cat "$1"; ls -A "$(dirname "$1")")" = "$before"
@@ -56,7 +55,7 @@ refused theirs/f
 # Usage: replaced FILE
 replaced() {
   before=$(stat -c %a "$1"; ls -A "$(dirname "$1")")
-  plain "$PROGRAM" fetch club "$1" -f > printed 2>&1
+  exits 0 fetch club "$1" -f > printed 2>&1
   test ! -s printed
   cmp "$1" cups
   test "$(stat -c %a "$1"; ls -A "$(dirname "$1")")" = "$before"

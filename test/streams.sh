@@ -1,20 +1,18 @@
 #!/bin/sh
 # A run whose input or output breaks says so, and doesn't exit as if all were well.
 set -e
+. "$(dirname "$0")/helpers.sh"
 
-# Usage: fails CODE MESSAGE ARGS...
-fails() {
-  expected=$1 message=$2
-  shift 2
-  code=0
-  "$PROGRAM" "$@" 2> errors || code=$?
-  cat errors >&2
-  test "$code" -eq "$expected"
-  grep -q "$message" errors
-}
+exits 2 watch < . 2> errors
+grep '"standard input"' errors
 
-fails 2 '"standard input"' watch < .
-fails 2 '"standard input"' play 1 2 < .
-fails 2 '"standard output"' play 1 2 < /dev/null > /dev/full
-fails 101 'write its standard output' watch 1 2 > /dev/full
-fails 101 'write its standard output' bulk 1 2 > /dev/full
+exits 2 play 1 2 < . 2> errors
+grep '"standard input"' errors
+
+exits 2 play 1 2 < /dev/null > /dev/full 2> errors
+grep '"standard output"' errors
+
+for command in watch bulk; do
+  exits 101 "$command" 1 2 > /dev/full 2> errors
+  grep 'write its standard output' errors
+done
